@@ -1,0 +1,23 @@
+# Notes
+
+## Open questions about the spec
+- **May one bee fly in several treatments?** Whole bees are shuffled between treatments, so each
+  bee has to belong to one. A file that has a bee in two is refused, since it can't be told whether
+  that's one bee tested twice, which needs a paired test, or two bees with one name.
+- **Does the pattern have a front and a back?** Polarized light at 10° looks the same as at 190°.
+  The pattern's angle is taken as written, so those two give opposite headings. That makes no
+  difference to the two-ended model, but a single direction means something only if the pattern's
+  angle is always measured at the same end.
+- **Which two-ended model is meant?** This is the von Mises distribution of doubled angles, whose
+  two ends are opposite and equally likely. It isn't a mixture with ends of different weights.
+
+## Rules that must always hold
+1. Adding a full turn to any angle changes nothing.
+2. A heading is measured from the pattern, so turning the pattern and the exit together changes
+   nothing.
+3. The sample size is the number of bees. A bee that repeats its flights gains no weight, and makes
+   no result more certain.
+4. When the headings show no significant preference, no mean direction is reported.
+5. Bees that fly both ways along a line are found to prefer that line. Their flights don't cancel.
+6. A shuffle moves whole bees. None is split, lost or copied, and each treatment keeps its size.
+7. No flight is dropped or guessed at. A row that can't be read stops the run, and is named.
