@@ -2,7 +2,9 @@
 import cli
 import io
 import system
+import ./bees
 import ./flights
+import ./report
 
 // Tests whether bees fly in a preferred direction. FILE is a CSV with a row for each flight, and
 // the columns bee, treatment, pattern and exit. Angles are in degrees. With no FILE, or with -,
@@ -13,9 +15,7 @@ Options is cli.Cli { file as "FILE" }
 
 fn read_input(file: cli.FileOrDash?) -> List<u8> { io.reader_or_stdin(file?.path()).read_all() }
 
-fn analyze(input: [u8]) -> Text {
-  "{flights.parse(input).size.with_noun("flight", "flights")}\n"
-}
+fn analyze(input: [u8]) -> Text { report.write(bees.into_treatments(flights.parse(input))) }
 
 // Prints the message on standard error, with any control characters escaped, and returns the code.
 fn report_error(exit_code: u8, message: Str) -> u8 {
@@ -25,7 +25,13 @@ fn report_error(exit_code: u8, message: Str) -> u8 {
 fn main() -> u8 {
   options = cli.read<Options>("headings") catch e { return cli.report(e) }
   input = read_input(options.file) catch e { return report_error(2, "{e}") }
-  output = analyze(input) catch problem { return report_error(1, problem.message()) }
+  output = analyze(input) catch e {
+    return match e {
+      flights.Problem(problem) => report_error(1, problem.message())
+      bees.BeeInTwoTreatments(problem) => report_error(1, problem.message())
+    }
+  }
+
   io.with_stdout(print => print(output)) catch e {
     return report_error(3, "the output is incomplete: {e}")
   }

@@ -10,7 +10,7 @@ fn with_tool(scene: fn()) {
 test "it reads a file or standard input" with scenarios {
   with_tool(() => {
     from_file = run_command("in")
-    expect from_file == CommandResult { stdout: "2 flights\n" }
+    expect from_file == CommandResult { stdout: "uv: n = 1 bee (2 flights)\n" }
     expect run_command("", input: header + "a,uv,0,10\na,uv,90,110\n") == from_file
     expect run_command("-", input: header + "a,uv,0,10\na,uv,90,110\n") == from_file
   })
@@ -20,6 +20,11 @@ test "a mistake in the table exits with 1, and prints no results" with scenarios
   with_tool(() => {
     expect run_command("", input: header + "a,uv,0,10\nb,uv,0,\n")
       == CommandResult { exit_code: 1, stderr: "headings: line 3: exit is empty\n" }
+    expect run_command("", input: header + "a,uv,0,10\na,green,0,20\n") == CommandResult {
+      exit_code: 1,
+      stderr: `headings: line 3: bee "a" is in treatment "green", but on line 2 it's in "uv". `
+        + "Each bee needs its own name and one treatment\n",
+    }
   })
 }
 
