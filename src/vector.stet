@@ -1,0 +1,22 @@
+// Headings are averaged as vectors, which is why 350° and 10° have a mean of 0° and not 180°.
+import math
+import ./angle { Angle }
+
+pub data Vector { x: F64, y: F64 }
+
+pub const zero = Vector { x: 0.0, y: 0.0 }
+
+pub fn unit(direction: Angle) -> Vector {
+  radians = (F64(direction) / F64(angle.degree)).to_radians()
+  Vector { x: radians.cos(), y: radians.sin() }
+}
+
+pub fn mean(vectors: [Vector]) -> Vector {
+  require vectors.size > 0
+
+  count = F64(vectors.size)
+  Vector { x: math.sum_of(vectors, v => v.x) / count, y: math.sum_of(vectors, v => v.y) / count }
+}
+
+pub fn Vector.squared_length(self) -> F64 { @x * @x + @y * @y }
+pub fn Vector.length(self) -> F64 { @x.hypot(@y) }

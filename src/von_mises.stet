@@ -1,0 +1,72 @@
+// Fits the von Mises distribution, whose density is exp(κ cos(θ − μ)) / 2π I₀(κ), by maximum
+// likelihood. Each bee has a weight of 1, which its flights share.
+import math { tau }
+import ./angle
+import ./bees { Bee }
+import ./vector { Vector }
+
+// The two-ended model is the same distribution for doubled angles, where opposite headings meet.
+pub table Model    | ends: Int | title: Str {
+  single_direction | 1         | "single-direction"
+  two_ended        | 2         | "two-ended"
+}
+
+// Vectors that cancel leave rounding errors far below this.
+pub const rounding_noise = 1e-9
+
+// Returns the mean of the bee's flights, which is shorter the more they differ. The statistics see
+// nothing else of a bee, so its number of flights can't add to its weight.
+pub fn Model.bee_vector(self, bee: Bee) -> Vector {
+  mean = vector.mean(bee.headings.map(heading => vector.unit(angle.wrap(heading * @ends))))
+
+  // Bees with the same rounding error would otherwise seem to agree on a direction.
+  if mean.length() < rounding_noise { vector.zero } else { mean }
+}
+
+// If the headings have no spread at all, `concentration` and `log_likelihood` are infinite.
+pub data Fit { mean_length: F64, concentration: F64, log_likelihood: F64 }
+
+pub fn fit(bee_vectors: [Vector]) -> Fit {
+  mean_length = vector.mean(bee_vectors).length()
+  if mean_length > 1.0 - rounding_noise {
+    return Fit { mean_length, concentration: F64.infinity(), log_likelihood: F64.infinity() }
+  }
+
+  concentration = concentration_for(mean_length)
+  per_bee = concentration * (mean_length - 1.0) - (tau * scaled_bessel(0, concentration)).ln()
+  Fit { mean_length, concentration, log_likelihood: F64(bee_vectors.size) * per_bee }
+}
+
+pub fn uniform_log_likelihood(bee_count: Int) -> F64 { -F64(bee_count) * tau.ln() }
+
+// Solves I₁(κ) / I₀(κ) = mean_length by bisection.
+fn concentration_for(mean_length: F64) -> F64 {
+  var low = 0.0, high = 2.0 / (1.0 - mean_length)
+  for _ in 0..60 {
+    middle = (low + high) / 2.0
+    expected_length = scaled_bessel(1, middle) / scaled_bessel(0, middle)
+    if expected_length < mean_length { low = middle } else { high = middle }
+  }
+
+  low
+}
+
+type BesselOrder = Int where 0 <= it <= 1
+
+// Returns the modified Bessel function of the first kind times exp(−x), which doesn't overflow.
+// The two series are 9.6.10 and 9.7.1 in Abramowitz and Stegun.
+fn scaled_bessel(order: BesselOrder, x: F64) -> F64 {
+  var term = if x < 30.0 { (x / 2.0).powi(order) * (-x).exp() } else { 1.0 / (tau * x).sqrt() }
+  var total = term
+  for k in 1..=60 {
+    term *= if x < 30.0 {
+      x * x / F64(4 * k * (k + order))
+    } else {
+      F64((2 * k - 1) * (2 * k - 1) - 4 * order * order) / (F64(8 * k) * x)
+    }
+
+    total += term
+  }
+
+  total
+}
