@@ -19,6 +19,12 @@ pub fn wrap(microdegrees: Int) -> Angle {
   microdegrees.floor_mod(full_turn)
 }
 
+pub fn opposite(direction: Angle) -> Angle { wrap(direction + full_turn / 2) }
+
+pub fn from_radians(radians: F64) -> Angle {
+  wrap((radians.to_degrees() * F64(degree)).round().to_int() else panic("an angle is finite"))
+}
+
 pub proof fn full_turns_change_nothing(microdegrees: Int, turns: Int) {
   require Int.min_value() <= microdegrees + turns * full_turn <= Int.max_value()
 

@@ -5,17 +5,23 @@ import system
 import ./bees
 import ./flights
 import ./report
+import ./summary
 
 // Tests whether bees fly in a preferred direction. FILE is a CSV with a row for each flight, and
 // the columns bee, treatment, pattern and exit. Angles are in degrees. With no FILE, or with -,
 // it reads standard input.
-data Options { file: cli.FileOrDash? }
+data Options {
+  file: cli.FileOrDash?,
+  alpha: summary.Alpha = 0.05,  // the significance level
+}
 
-Options is cli.Cli { file as "FILE" }
+Options is cli.Cli { file as "FILE", alpha as "--alpha LEVEL" }
 
 fn read_input(file: cli.FileOrDash?) -> List<u8> { io.reader_or_stdin(file?.path()).read_all() }
 
-fn analyze(input: [u8]) -> Text { report.write(bees.into_treatments(flights.parse(input))) }
+fn analyze(input: [u8], options: Options) -> Text {
+  report.write(bees.into_treatments(flights.parse(input)), options.alpha)
+}
 
 // Prints the message on standard error, with any control characters escaped, and returns the code.
 fn report_error(exit_code: u8, message: Str) -> u8 {
@@ -25,7 +31,7 @@ fn report_error(exit_code: u8, message: Str) -> u8 {
 fn main() -> u8 {
   options = cli.read<Options>("headings") catch e { return cli.report(e) }
   input = read_input(options.file) catch e { return report_error(2, "{e}") }
-  output = analyze(input) catch e {
+  output = analyze(input, options) catch e {
     return match e {
       flights.Problem(problem) => report_error(1, problem.message())
       bees.BeeInTwoTreatments(problem) => report_error(1, problem.message())

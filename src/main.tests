@@ -10,9 +10,19 @@ fn with_tool(scene: fn()) {
 test "it reads a file or standard input" with scenarios {
   with_tool(() => {
     from_file = run_command("in")
-    expect from_file == CommandResult { stdout: "uv: n = 1 bee (2 flights)\n" }
+    expect from_file == CommandResult { stdout: from_file.stdout }
+    expect from_file.stdout.contains("\nuv: n = 1 bee (2 flights)\n  No significant preference.\n")
     expect run_command("", input: header + "a,uv,0,10\na,uv,90,110\n") == from_file
     expect run_command("-", input: header + "a,uv,0,10\na,uv,90,110\n") == from_file
+  })
+}
+
+test "--alpha sets what's significant" with scenarios {
+  input = header + "a,uv,0,10\nb,uv,90,100\nc,uv,355,5\n"
+  with_tool(() => {
+    expect run_command("", input: input).stdout.contains("No significant preference.")
+    expect run_command("--alpha 0.1", input: input).stdout.contains("Mean heading: 10.0°")
+    for level in ["0", "1", "5", "nan"] { expect run_command("in --alpha {level}").exit_code == 2 }
   })
 }
 

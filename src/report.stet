@@ -1,14 +1,69 @@
 // Puts the results into words.
 import printf
+import unicode
+import ./angle { Angle }
 import ./bees { Treatment }
+import ./summary { Alpha, Preference, Summary }
+import ./von_mises { Model }
 
-pub fn write(treatments: [Treatment]) -> Text {
-  treatments.map(treatment => treatment_section(treatment)).join("\n")
+pub fn write(treatments: [Treatment], alpha: Alpha) -> Text {
+  heading = "Headings are measured from the pattern. Significance level: {alpha}.\n"
+  sections = treatments.map(treatment => treatment_section(treatment, alpha))
+  ([heading] + sections).join("\n")
 }
 
-fn treatment_section(treatment: Treatment) -> Text {
+fn treatment_section(treatment: Treatment, alpha: Alpha) -> Text {
   name = printf.replace_control_chars(treatment.name)
   bee_count = treatment.bees.size.with_noun("bee", "bees")
   flight_count = treatment.flight_count().with_noun("flight", "flights")
-  "{name}: n = {bee_count} ({flight_count})\n"
+  found = summary.summarize(treatment.bees, alpha)
+  parts = [verdict(found.preference), model_table(found, treatment.bees.size)]
+  "{name}: n = {bee_count} ({flight_count})\n" + parts.map(part => indent(part)).join("\n")
 }
+
+fn verdict(preference: Preference?) -> Text {
+  found = preference else return "No significant preference.\n"
+  match found.model {
+    :single_direction => "Single-direction preference. Mean heading: {degrees(found.mean)}.\n"
+    :two_ended => {
+      ends = "{degrees(found.mean)} and {degrees(angle.opposite(found.mean))}"
+      "Two-ended preference. Mean headings: {ends}.\n"
+    }
+  }
+}
+
+fn model_table(found: Summary, bee_count: Int) -> Text {
+  var rows: List<List<Text>> = [
+    ["model", "mean length", "concentration", "log-likelihood", "p"],
+    ["uniform", "", "", decimal(von_mises.uniform_log_likelihood(bee_count))],
+  ]
+  for model in Model.all {
+    evidence = found.evidence(model)
+    rows.push([
+      model.title,
+      evidence.fit.mean_length.to_fixed(3),
+      decimal(evidence.fit.concentration),
+      decimal(evidence.fit.log_likelihood),
+      probability(evidence.p_value),
+    ])
+  }
+
+  unicode.format_table(rows, [:left, :right, :right, :right, :right])
+}
+
+// It's wrapped after it's rounded, so that 359.96° doesn't print as 360.0°.
+fn degrees(direction: Angle) -> Text {
+  tenth = angle.degree / 10
+  tenths = angle.wrap(direction + tenth / 2) / tenth
+  "{tenths / 10}.{tenths % 10}°"
+}
+
+fn decimal(number: F64) -> Text {
+  if number == F64.infinity() { "infinite" } else { number.round_to(2).to_fixed(2) }
+}
+
+fn probability(p_value: F64) -> Text {
+  if p_value < 0.0001 { "<0.0001" } else { p_value.to_fixed(4) }
+}
+
+fn indent(text: Str) -> Text { text.lines().map(line => "  {line}\n").join("") }

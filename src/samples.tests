@@ -1,4 +1,5 @@
 // Bees for the tests of several modules.
+import random
 import ./angle
 import ./bees { Bee }
 
@@ -7,3 +8,26 @@ pub fn bee(degrees: [Int]) -> Bee {
 }
 
 pub fn one_flight_each(degrees: [Int]) -> List<Bee> { degrees.map(heading => bee([heading])) }
+
+// Bees whose own directions scatter around `mean`, and whose flights scatter around those. The
+// scatters are standard deviations in degrees, so 1000 is as good as uniform.
+pub data Colony {
+  bees: Int,
+  flights: Int,
+  mean: F64 = 0.0,
+  between_bees: F64,
+  within_bee: F64,
+  is_two_ended: Bool = false,
+}
+
+pub fn Colony.draw(self, edit rng: random.Rng) -> List<Bee> {
+  List.filled_by(@bees, _ => {
+    own = @mean + @between_bees * rng.normal()
+    headings = List.filled_by(@flights, _ => {
+      flip = if @is_two_ended and rng.chance(0.5) { 180.0 } else { 0.0 }
+      angle.from_radians((own + flip + @within_bee * rng.normal()).to_radians())
+    })
+
+    Bee { key: "", headings }
+  })
+}

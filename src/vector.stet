@@ -20,3 +20,5 @@ pub fn mean(vectors: [Vector]) -> Vector {
 
 pub fn Vector.squared_length(self) -> F64 { @x * @x + @y * @y }
 pub fn Vector.length(self) -> F64 { @x.hypot(@y) }
+
+pub fn Vector.direction(self) -> Angle { angle.from_radians(@y.atan2(@x)) }

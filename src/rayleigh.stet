@@ -1,0 +1,17 @@
+// Rayleigh's test of whether the bees agree on a direction more than chance would make them.
+import math
+import ./vector { Vector }
+
+// The resultant is scaled by the bees' own lengths. Without that, bees that each wander but agree
+// on average would look like weak evidence. If each bee flew once, this is the textbook test.
+pub fn p_value(bee_vectors: [Vector]) -> F64 {
+  n = F64(bee_vectors.size)
+  mean_square = math.sum_of(bee_vectors, bee => bee.squared_length()) / n
+
+  // A lone bee has no other to agree with, and bees with no direction have nothing to agree on.
+  if bee_vectors.size < 2 or mean_square == 0.0 { return 1.0 }
+
+  // This is the approximation in Zar's Biostatistical Analysis, which also suits small samples.
+  squared_resultant = n * n * vector.mean(bee_vectors).squared_length() / mean_square
+  ((1.0 + 4.0 * n + 4.0 * (n * n - squared_resultant)).sqrt() - (1.0 + 2.0 * n)).exp()
+}

@@ -1,0 +1,43 @@
+import ./samples { one_flight_each }
+
+fn section(headings: [Int]) -> Text {
+  treatment_section(Treatment { name: "uv", bees: one_flight_each(headings) }, 0.05)
+}
+
+test "an angle is rounded to a tenth, and never reaches 360" {
+  expect degrees(12_349_999) == "12.3°" and degrees(12_350_000) == "12.4°"
+  expect degrees(359_960_000) == "0.0°"
+}
+
+test "a tiny p-value isn't shown as zero" {
+  expect probability(0.00004) == "<0.0001" and probability(0.0001) == "0.0001"
+}
+
+// The numbers come from a separate program, which searched a grid for the best likelihood.
+test "a single direction is reported with every model's fit" {
+  expect section([45, 55, 81, 96, 110, 117, 132, 154]).starts_with("""
+    uv: n = 8 bees (8 flights)
+      Single-direction preference. Mean heading: 99.0°.
+
+      model             mean length  concentration  log-likelihood       p
+      uniform                                               -14.70
+      single-direction        0.825           3.22           -7.57  0.0037
+      two-ended               0.417           0.92          -13.25  0.5118
+    """)
+}
+
+test "both ends of a line are reported" {
+  text = section([20, 20, 20, 200, 200, 200])
+  expect text.contains("Two-ended preference. Mean headings: 20.0° and 200.0°.\n")
+  expect text.contains("two-ended               1.000       infinite        infinite")
+}
+
+test "no heading is reported without a significant preference" {
+  text = section([10, 50, 100, 220])
+  expect text.contains("No significant preference.\n") and not text.contains("Mean")
+}
+
+test "a treatment's name can't control the terminal" {
+  text = write([Treatment { name: "a\u{1b}[2Jb", bees: one_flight_each([0]) }], 0.05)
+  expect not text.contains("\u{1b}")
+}

@@ -1,0 +1,65 @@
+// Decides what the bees of one treatment prefer, if anything.
+import ./angle { Angle }
+import ./bees { Bee }
+import ./rayleigh
+import ./vector { Vector }
+import ./von_mises { Fit, Model }
+
+// The significance level.
+pub type Alpha = F64 where 0.0 < it < 1.0, "must be above 0 and below 1"
+
+// The case for one model, against the uniform one.
+pub data Evidence { fit: Fit, p_value: F64 }
+
+// In the two-ended model, `mean` is the end that's below 180°.
+pub data Preference { model: Model, mean: Angle }
+
+// A mean direction is kept only in `preference`, so there's none to report without one.
+pub data Summary { single_direction: Evidence, two_ended: Evidence, preference: Preference? }
+
+pub fn Summary.evidence(self, model: Model) -> Evidence {
+  match model {
+    :single_direction => @single_direction
+    :two_ended => @two_ended
+  }
+}
+
+pub fn summarize(bees: [Bee], alpha: Alpha) -> Summary {
+  require bees.size > 0
+
+  // A mean is given just when a model is significant, and it's the mean of such a model.
+  claim (result.preference is not none)
+    == (result.single_direction.p_value <= alpha or result.two_ended.p_value <= alpha)
+  claim if result.preference is some(found) { result.evidence(found.model).p_value <= alpha }
+
+  single_direction = weigh(bee_vectors(bees, :single_direction))
+  two_ended = weigh(bee_vectors(bees, :two_ended))
+  preference = choose_model(single_direction, two_ended, alpha).map(model => describe(bees, model))
+  Summary { single_direction, two_ended, preference }
+}
+
+fn bee_vectors(bees: [Bee], model: Model) -> List<Vector> { bees.map(bee => model.bee_vector(bee)) }
+
+// Either of two tests can find a preference, so each p-value is doubled (Bonferroni's correction).
+fn weigh(vectors: [Vector]) -> Evidence {
+  Evidence { fit: von_mises.fit(vectors), p_value: min(2.0 * rayleigh.p_value(vectors), 1.0) }
+}
+
+// Both models have two parameters, so their likelihoods can be compared as they are. Identical
+// headings fit both infinitely well, and that tie goes to the single direction.
+fn choose_model(single_direction: Evidence, two_ended: Evidence, alpha: Alpha) -> Model? {
+  match (single_direction.p_value <= alpha, two_ended.p_value <= alpha) {
+    (false, false) => none
+    (true, false) => :single_direction
+    (false, true) => :two_ended
+    (true, true) if two_ended.fit.log_likelihood > single_direction.fit.log_likelihood => :two_ended
+    (true, true) => :single_direction
+  }
+}
+
+fn describe(bees: [Bee], model: Model) -> Preference {
+  claim result.model == model
+
+  direction = vector.mean(bee_vectors(bees, model)).direction()
+  Preference { model, mean: direction / model.ends }
+}
