@@ -3,7 +3,7 @@ import printf
 import unicode
 import ./angle { Angle }
 import ./bees { Treatment }
-import ./summary { Alpha, Preference, Summary }
+import ./summary { Alpha, Arc, Preference, Summary }
 import ./von_mises { Model }
 
 pub fn write(treatments: [Treatment], alpha: Alpha) -> Text {
@@ -17,20 +17,33 @@ fn treatment_section(treatment: Treatment, alpha: Alpha) -> Text {
   bee_count = treatment.bees.size.with_noun("bee", "bees")
   flight_count = treatment.flight_count().with_noun("flight", "flights")
   found = summary.summarize(treatment.bees, alpha)
-  parts = [verdict(found.preference), model_table(found, treatment.bees.size)]
+  parts = [verdict(found.preference, alpha), model_table(found, treatment.bees.size)]
   "{name}: n = {bee_count} ({flight_count})\n" + parts.map(part => indent(part)).join("\n")
 }
 
-fn verdict(preference: Preference?) -> Text {
+fn verdict(preference: Preference?, alpha: Alpha) -> Text {
   found = preference else return "No significant preference.\n"
-  match found.model {
-    :single_direction => "Single-direction preference. Mean heading: {degrees(found.mean)}.\n"
+  means = match found.model {
+    :single_direction => "Single-direction preference. Mean heading: {degrees(found.mean)}"
     :two_ended => {
       ends = "{degrees(found.mean)} and {degrees(angle.opposite(found.mean))}"
-      "Two-ended preference. Mean headings: {ends}.\n"
+      "Two-ended preference. Mean headings: {ends}"
     }
   }
+
+  percent = (100.0 * (1.0 - alpha)).round_to(12)
+  "{means}.\n{percent}% confidence arc: {confidence_arcs(found)}.\n"
 }
+
+fn confidence_arcs(preference: Preference) -> Text {
+  arc = preference.arc else return "too wide to determine"
+  match preference.model {
+    :single_direction => span(arc)
+    :two_ended => "{span(arc)}, and {span(arc.opposite())}"
+  }
+}
+
+fn span(arc: Arc) -> Text { "{degrees(arc.from)} to {degrees(arc.to)}" }
 
 fn model_table(found: Summary, bee_count: Int) -> Text {
   var rows: List<List<Text>> = [

@@ -13,11 +13,12 @@ test "a tiny p-value isn't shown as zero" {
   expect probability(0.00004) == "<0.0001" and probability(0.0001) == "0.0001"
 }
 
-// The numbers come from a separate program, which searched a grid for the best likelihood.
+// The numbers come from a separate program, which searched a grid for the likelihood and the arc.
 test "a single direction is reported with every model's fit" {
   expect section([45, 55, 81, 96, 110, 117, 132, 154]).starts_with("""
     uv: n = 8 bees (8 flights)
       Single-direction preference. Mean heading: 99.0°.
+      95% confidence arc: 67.7° to 129.2°.
 
       model             mean length  concentration  log-likelihood       p
       uniform                                               -14.70
@@ -32,9 +33,21 @@ test "both ends of a line are reported" {
   expect text.contains("two-ended               1.000       infinite        infinite")
 }
 
+test "a line has an arc at each end, which may pass through zero" {
+  expect section([170, 175, 5, 180, 190, 355, 10, 200])
+    .contains("95% confidence arc: 354.9° to 11.5°, and 174.9° to 191.5°.\n")
+}
+
+test "an arc that can't be determined is said to be so" {
+  preference = Preference { model: :single_direction, mean: 0, arc: none }
+  expect verdict(preference, 0.001).ends_with("\n99.9% confidence arc: too wide to determine.\n")
+}
+
 test "no heading is reported without a significant preference" {
   text = section([10, 50, 100, 220])
-  expect text.contains("No significant preference.\n") and not text.contains("Mean")
+  expect text.contains("No significant preference.\n")
+    and not text.contains("Mean")
+    and not text.contains("arc")
 }
 
 test "a treatment's name can't control the terminal" {

@@ -1,5 +1,6 @@
 // Decides what the bees of one treatment prefer, if anything.
 import ./angle { Angle }
+import ./arc
 import ./bees { Bee }
 import ./rayleigh
 import ./vector { Vector }
@@ -11,8 +12,13 @@ pub type Alpha = F64 where 0.0 < it < 1.0, "must be above 0 and below 1"
 // The case for one model, against the uniform one.
 pub data Evidence { fit: Fit, p_value: F64 }
 
-// In the two-ended model, `mean` is the end that's below 180°.
-pub data Preference { model: Model, mean: Angle }
+// In the two-ended model, `mean` is the end that's below 180°, and `arc` is around that end.
+pub data Preference { model: Model, mean: Angle, arc: Arc? }
+
+// An arc runs the way that angles grow, so it passes through 0° if `to` is the smaller.
+pub data Arc { from: Angle, to: Angle }
+
+pub fn Arc.opposite(self) -> Arc { Arc { from: angle.opposite(@from), to: angle.opposite(@to) } }
 
 // A mean direction is kept only in `preference`, so there's none to report without one.
 pub data Summary { single_direction: Evidence, two_ended: Evidence, preference: Preference? }
@@ -34,7 +40,8 @@ pub fn summarize(bees: [Bee], alpha: Alpha) -> Summary {
 
   single_direction = weigh(bee_vectors(bees, :single_direction))
   two_ended = weigh(bee_vectors(bees, :two_ended))
-  preference = choose_model(single_direction, two_ended, alpha).map(model => describe(bees, model))
+  preference =
+    choose_model(single_direction, two_ended, alpha).map(model => describe(bees, model, alpha))
   Summary { single_direction, two_ended, preference }
 }
 
@@ -57,9 +64,15 @@ fn choose_model(single_direction: Evidence, two_ended: Evidence, alpha: Alpha) -
   }
 }
 
-fn describe(bees: [Bee], model: Model) -> Preference {
+fn describe(bees: [Bee], model: Model, alpha: Alpha) -> Preference {
   claim result.model == model
 
-  direction = vector.mean(bee_vectors(bees, model)).direction()
-  Preference { model, mean: direction / model.ends }
+  vectors = bee_vectors(bees, model)
+  mean = vector.mean(vectors).direction() / model.ends
+  confidence_arc = arc.reach(vectors, alpha).map(reach => Arc {
+    from: angle.wrap(mean - angle.from_radians(reach.below) / model.ends),
+    to: angle.wrap(mean + angle.from_radians(reach.above) / model.ends),
+  })
+
+  Preference { model, mean, arc: confidence_arc }
 }

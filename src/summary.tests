@@ -47,7 +47,7 @@ test "a bee that repeats its flights changes nothing" (seed: u32, repeats: u8) {
   bees[0].headings = List.filled(Int(repeats) + 1, bees[0].headings).flat_map(flights => flights)
   after = summarize(bees, 0.05)
 
-  expect after.preference?.model == before.preference?.model
+  expect after.preference == before.preference
   for model in Model.all {
     expect after.evidence(model).p_value.is_near(before.evidence(model).p_value, 1e-9)
     expect after.evidence(model).fit.log_likelihood
@@ -86,4 +86,23 @@ test "a real preference is found, and given the right model" {
   }
 
   expect share_of_trials(colony, found => found?.model == model) > 0.95
+}
+
+// The bounds are three standard errors from 95%.
+test "the 95% arc holds the true mean 95% of the time, though a bee's flights are alike" {
+  set_time_limit(120s)
+  colony = Colony {
+    bees: each(8, 30),
+    flights: each(1, 5),
+    between_bees: 12.0,
+    within_bee: 6.0,
+    is_two_ended: each(false, true),
+    mean: 90.0,
+  }
+
+  covered = share_of_trials(colony, found => {
+    found?.arc is some(around) and around.from <= 90 * degree <= around.to
+  })
+
+  expect 0.935 < covered < 0.965
 }

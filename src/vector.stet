@@ -22,3 +22,8 @@ pub fn Vector.squared_length(self) -> F64 { @x * @x + @y * @y }
 pub fn Vector.length(self) -> F64 { @x.hypot(@y) }
 
 pub fn Vector.direction(self) -> Angle { angle.from_radians(@y.atan2(@x)) }
+
+// Returns the components along a unit vector, and at right angles to it.
+pub fn Vector.seen_from(self, axis: Vector) -> Vector {
+  Vector { x: @x * axis.x + @y * axis.y, y: @y * axis.x - @x * axis.y }
+}

@@ -1,0 +1,51 @@
+import random
+import ./samples { Colony, one_flight_each }
+import ./von_mises { Model }
+
+fn critical_t(freedom: Int, alpha: F64) -> F64 {
+  F64(freedom).sqrt() * critical_angle(freedom, alpha).tan()
+}
+
+test "the critical values match a table of Student's t" {
+  (freedom, alpha, expected) = each(
+    (1, 0.05, 12.706),
+    (2, 0.05, 4.303),
+    (3, 0.05, 3.182),
+    (10, 0.01, 3.169),
+    (29, 0.10, 1.699),
+    (100_000, 0.05, 1.960),
+  )
+  expect critical_t(freedom, alpha).is_near(expected, 0.0005)
+}
+
+// The plain version: Student's t for the components at right angles to a direction.
+fn t_across(bee_vectors: [Vector], radians: F64) -> F64 {
+  n = F64(bee_vectors.size)
+  across = bee_vectors.map(bee => bee.y * radians.cos() - bee.x * radians.sin())
+  mean = math.sum(across) / n
+  variance = math.sum_of(across, value => (value - mean).powi(2)) / (n - 1.0)
+  mean / (variance / n).sqrt()
+}
+
+test "the arc ends where the t test begins to reject" (seed: u32) {
+  var rng = random.new(seed)
+  colony = Colony {
+    bees: 11,
+    flights: 3,
+    mean: 360.0 * rng.float(),
+    between_bees: 20.0,
+    within_bee: 30.0,
+  }
+
+  vectors = colony.draw(edit rng).map(bee => Model.single_direction.bee_vector(bee))
+  mean = vector.mean(vectors)
+  found = reach(vectors, 0.05) else panic("these bees agree well")
+
+  expect t_across(vectors, mean.y.atan2(mean.x) - found.below).is_near(2.22814, 1e-4)
+  expect t_across(vectors, mean.y.atan2(mean.x) + found.above).is_near(-2.22814, 1e-4)
+}
+
+test "bees that disagree too much have no arc" {
+  vectors = one_flight_each([0, 5, 355, 180]).map(bee => Model.single_direction.bee_vector(bee))
+  expect reach(vectors, 0.05) is none
+}
