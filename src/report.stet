@@ -3,11 +3,13 @@ import printf
 import unicode
 import ./angle { Angle }
 import ./bees { Treatment }
+import ./rose
 import ./summary { Alpha, Arc, Preference, Summary }
 import ./von_mises { Model }
 
 pub fn write(treatments: [Treatment], alpha: Alpha) -> Text {
   heading = "Headings are measured from the pattern. Significance level: {alpha}.\n"
+    + "In a rose, a petal's area shows its share of the bees, and M marks a mean heading.\n"
   sections = treatments.map(treatment => treatment_section(treatment, alpha))
   ([heading] + sections).join("\n")
 }
@@ -17,22 +19,34 @@ fn treatment_section(treatment: Treatment, alpha: Alpha) -> Text {
   bee_count = treatment.bees.size.with_noun("bee", "bees")
   flight_count = treatment.flight_count().with_noun("flight", "flights")
   found = summary.summarize(treatment.bees, alpha)
-  parts = [verdict(found.preference, alpha), model_table(found, treatment.bees.size)]
+  parts = [
+    verdict(found.preference, alpha),
+    model_table(found, treatment.bees.size),
+    rose.draw(treatment.bees, mean_headings(found.preference)),
+  ]
   "{name}: n = {bee_count} ({flight_count})\n" + parts.map(part => indent(part)).join("\n")
+}
+
+fn mean_headings(preference: Preference?) -> List<Angle> {
+  claim result.is_empty() == (preference is none)
+
+  found = preference else return []
+  match found.model {
+    :single_direction => [found.mean]
+    :two_ended => [found.mean, angle.opposite(found.mean)]
+  }
 }
 
 fn verdict(preference: Preference?, alpha: Alpha) -> Text {
   found = preference else return "No significant preference.\n"
-  means = match found.model {
-    :single_direction => "Single-direction preference. Mean heading: {degrees(found.mean)}"
-    :two_ended => {
-      ends = "{degrees(found.mean)} and {degrees(angle.opposite(found.mean))}"
-      "Two-ended preference. Mean headings: {ends}"
-    }
+  label = match found.model {
+    :single_direction => "Single-direction preference. Mean heading"
+    :two_ended => "Two-ended preference. Mean headings"
   }
 
+  means = mean_headings(found).map(mean => degrees(mean)).join(" and ")
   percent = (100.0 * (1.0 - alpha)).round_to(12)
-  "{means}.\n{percent}% confidence arc: {confidence_arcs(found)}.\n"
+  "{label}: {means}.\n{percent}% confidence arc: {confidence_arcs(found)}.\n"
 }
 
 fn confidence_arcs(preference: Preference) -> Text {
@@ -79,4 +93,6 @@ fn probability(p_value: F64) -> Text {
   if p_value < 0.0001 { "<0.0001" } else { p_value.to_fixed(4) }
 }
 
-fn indent(text: Str) -> Text { text.lines().map(line => "  {line}\n").join("") }
+fn indent(text: Str) -> Text {
+  text.lines().map(line => "  {line}".trim_end() + "\n").join("")
+}

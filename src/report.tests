@@ -30,6 +30,7 @@ test "a single direction is reported with every model's fit" {
 test "both ends of a line are reported" {
   text = section([20, 20, 20, 200, 200, 200])
   expect text.contains("Two-ended preference. Mean headings: 20.0° and 200.0°.\n")
+  expect text.replace("Mean", "").count("M") == 2
   expect text.contains("two-ended               1.000       infinite        infinite")
 }
 
