@@ -1,0 +1,83 @@
+// Compares each pair of treatments by a permutation test, which shuffles whole bees between them.
+import arrays
+import math
+import random
+import ./bees { Bee }
+import ./split { Split }
+import ./von_mises { Model, rounding_noise }
+
+pub type ShuffleCount = Int where it >= 1, "must be at least 1"
+
+pub data Shuffling { count: ShuffleCount, seed: Int }
+
+// `as_extreme` of the `tried` splits were at least as far apart as the real one, which is among
+// them. If the tally is exact, those are all the splits that there are.
+pub data Tally { as_extreme: Int, tried: Int, is_exact: Bool }
+
+pub fn Tally.p_value(self) -> F64 { F64(@as_extreme) / F64(@tried) }
+
+pub fn shuffle_test(first: [Bee], second: [Bee], shuffling: Shuffling) -> Tally {
+  require first.size > 0 and second.size > 0
+
+  if first.size > second.size { return shuffle_test(second, first, shuffling) }
+
+  var split = Split(first.map(profile), second.map(profile))
+
+  // A split that ties with the real one has to count, though its sums were rounded differently.
+  threshold = separation(split) * (1.0 - rounding_noise)
+  if split.count_up_to(shuffling.count) is some(tried) {
+    as_extreme = split.count_where(dealt => separation(dealt) >= threshold)
+    return Tally { as_extreme, tried, is_exact: true }
+  }
+
+  var rng = random.new(shuffling.seed), as_extreme = 1
+  for _ in 0..shuffling.count {
+    split.shuffle(edit rng)
+    if separation(split) >= threshold { as_extreme += 1 }
+  }
+
+  Tally { as_extreme, tried: shuffling.count + 1, is_exact: false }
+}
+
+// A bee's vectors in both models. Comparing these finds a change of direction, of axis or of
+// concentration, whichever model fits each treatment.
+type Profile = [F64; 4]
+
+fn profile(bee: Bee) -> Profile {
+  single = Model.single_direction.bee_vector(bee)
+  doubled = Model.two_ended.bee_vector(bee)
+  [single.x, single.y, doubled.x, doubled.y]
+}
+
+// Returns the squared distance between the groups' mean profiles, over its standard error squared,
+// as in Welch's t test. Without that scaling, a small group whose bees flew less, and so vary more,
+// would often seem to differ.
+fn separation(split: Split<Profile>) -> F64 {
+  first = mean_profile(split.first())
+  second = mean_profile(split.second())
+  gap = squared_distance(first, second)
+  if gap.sqrt() < rounding_noise { return 0.0 }
+
+  variance = variance_of_mean(split.first(), first) + variance_of_mean(split.second(), second)
+  if variance.sqrt() < rounding_noise { F64.infinity() } else { gap / variance }
+}
+
+fn mean_profile(group: [Profile]) -> Profile {
+  var total = [0.0; 4]
+  for bee in group {
+    for i in 0..4 { total[i] += bee[i] }
+  }
+
+  arrays.map(total, sum => sum / F64(group.size))
+}
+
+fn variance_of_mean(group: [Profile], mean: Profile) -> F64 {
+  if group.size == 1 { return 0.0 }
+  math.sum_of(group, bee => squared_distance(bee, mean)) / (F64(group.size) * F64(group.size - 1))
+}
+
+fn squared_distance(a: Profile, b: Profile) -> F64 {
+  var total = 0.0
+  for i in 0..4 { total += (a[i] - b[i]) * (a[i] - b[i]) }
+  total
+}

@@ -1,0 +1,122 @@
+import ./samples { Colony, bee, one_flight_each }
+
+const usual = Shuffling { count: 9999, seed: 1 }
+
+test "two groups that are wholly apart beat every other split but their mirror image" {
+  tally = shuffle_test(one_flight_each([350, 0, 5, 10]), one_flight_each([80, 90, 95, 100]), usual)
+  expect tally == Tally { as_extreme: 2, tried: 70, is_exact: true }
+}
+
+test "two lines at right angles differ, though neither has a single direction" {
+  along = [bee([0, 180]), bee([5, 185]), bee([175, 355]), bee([10, 190])]
+  across = [bee([90, 270]), bee([95, 275]), bee([85, 265])]
+  expect shuffle_test(along, across, usual) == Tally { as_extreme: 1, tried: 35, is_exact: true }
+}
+
+test "two bees are two bees, however often they fly" {
+  tally = shuffle_test([bee(List.filled(500, 0))], [bee(List.filled(500, 90))], usual)
+  expect tally == Tally { as_extreme: 2, tried: 2, is_exact: true }
+}
+
+test "rounding errors aren't a difference" {
+  heading = each(0..360)
+  once = List.filled(4, bee([heading]))
+  often = List.filled(5, bee(List.filled(7, heading)))
+  expect shuffle_test(once, often, usual).p_value() == 1.0
+}
+
+test "turning every heading by the same angle keeps the tally, ties included" {
+  turn = each(1, 37, 90, 211)
+  first = [0, 0, 60, 120]
+  second = [60, 120, 120, 180, 300]
+  turned = shuffle_test(
+    one_flight_each(first.map(heading => heading + turn)),
+    one_flight_each(second.map(heading => heading + turn)),
+    usual,
+  )
+  expect turned == shuffle_test(one_flight_each(first), one_flight_each(second), usual)
+}
+
+test "random shuffles come close to the exact answer, and repeat with their seed" {
+  first = one_flight_each([0, 20, 35, 50, 70, 100, 310, 340])
+  second = one_flight_each([15, 45, 60, 85, 95, 120, 150, 355])
+  exact = shuffle_test(first, second, Shuffling { count: 12_870, seed: 1 })
+  sampled = shuffle_test(first, second, usual)
+
+  expect exact.is_exact and not sampled.is_exact and sampled.tried == 10_000
+  expect 0.05 < exact.p_value() < 0.5 and sampled.p_value().is_near(exact.p_value(), 0.015)
+  expect shuffle_test(first, second, usual) == sampled
+  expect shuffle_test(first, second, Shuffling { ..usual, seed: 2 }) != sampled
+}
+
+test "the real split is counted, so p is never zero" {
+  first = one_flight_each(List.filled_by(30, i => i))
+  second = one_flight_each(List.filled_by(30, i => 180 + i))
+  expect shuffle_test(first, second, Shuffling { count: 99, seed: 1 }).p_value() == 0.01
+}
+
+// The plain version works from angles alone, since the dot product of two flights' profiles is
+// cos d + cos 2d, where d is the angle between them.
+fn likeness(a: Bee, b: Bee) -> F64 {
+  differences = a.headings.flat_map(x => b.headings.map(y => (F64(x - y) / 1e6).to_radians()))
+  math.sum_of(differences, d => d.cos() + (2.0 * d).cos()) / F64(differences.size)
+}
+
+fn mean_likeness(first: [Bee], second: [Bee]) -> F64 {
+  math.sum_of(first, a => math.sum_of(second, b => likeness(a, b))) / F64(first.size * second.size)
+}
+
+fn plain_variance(group: [Bee]) -> F64 {
+  own = math.sum_of(group, a => likeness(a, a)) / F64(group.size)
+  (own - mean_likeness(group, group)) / F64(group.size - 1)
+}
+
+fn plain_separation(a: [Bee], b: [Bee]) -> F64 {
+  gap = mean_likeness(a, a) + mean_likeness(b, b) - 2.0 * mean_likeness(a, b)
+  gap / (plain_variance(a) + plain_variance(b))
+}
+
+test "the exact tally matches the plain version's" (seed: u32) {
+  var rng = random.new(seed)
+  bees = Colony { bees: 6, flights: 2, between_bees: 50.0, within_bee: 50.0 }.draw(edit rng)
+  real = plain_separation(bees[2..], bees[..2])
+  var as_extreme = 0
+  for i in 0..6 {
+    for j in i + 1..6 {
+      others = bees[..i] + bees[i + 1..j] + bees[j + 1..]
+      if plain_separation(others, [bees[i], bees[j]]) >= real { as_extreme += 1 }
+    }
+  }
+
+  expect shuffle_test(bees[2..], bees[..2], usual)
+    == Tally { as_extreme, tried: 15, is_exact: true }
+}
+
+fn share_that_differ(first: Colony, second: Colony) -> F64 {
+  var rng = random.new(1)
+  p_values = List.filled_by(1000, seed => {
+    shuffle_test(first.draw(edit rng), second.draw(edit rng), Shuffling { count: 99, seed })
+      .p_value()
+  })
+
+  F64(p_values.count(p_value => p_value <= 0.05)) / 1000.0
+}
+
+// 7.1% is three standard errors above 5%.
+test "like treatments rarely seem to differ, though each bee has a habit of its own" {
+  set_time_limit(120s)
+  colony = Colony { bees: 8, flights: 10, between_bees: 40.0, within_bee: 5.0 }
+  expect share_that_differ(colony, colony) < 0.071
+}
+
+test "a small treatment whose bees flew less rarely seems to differ" {
+  set_time_limit(120s)
+  few = Colony { bees: 8, flights: 1, between_bees: 10.0, within_bee: 60.0 }
+  expect share_that_differ(few, Colony { ..few, bees: 24, flights: 10 }) < 0.071
+}
+
+test "a change of concentration alone is found" {
+  set_time_limit(120s)
+  tight = Colony { bees: 12, flights: 5, between_bees: 10.0, within_bee: 15.0 }
+  expect share_that_differ(tight, Colony { ..tight, within_bee: 70.0 }) > 0.95
+}
