@@ -2,7 +2,7 @@
 import arrays
 import math
 import random
-import ./bees { Bee }
+import ./bees { Bee, Treatment }
 import ./split { Split }
 import ./von_mises { Model, rounding_noise }
 
@@ -16,7 +16,44 @@ pub data Tally { as_extreme: Int, tried: Int, is_exact: Bool }
 
 pub fn Tally.p_value(self) -> F64 { F64(@as_extreme) / F64(@tried) }
 
-pub fn shuffle_test(first: [Bee], second: [Bee], shuffling: Shuffling) -> Tally {
+pub data Comparison { first: Text, second: Text, tally: Tally, adjusted_p_value: F64 }
+
+pub fn all_pairs(treatments: [Treatment], shuffling: Shuffling) -> List<Comparison> {
+  var pairs = List<(Text, Text)>(), tallies = List<Tally>()
+  for at, first in treatments {
+    for second in treatments[at + 1..] {
+      pairs.push((first.name, second.name))
+      tallies.push(shuffle_test(first.bees, second.bees, shuffling))
+    }
+  }
+
+  adjusted = holm_adjusted(tallies)
+  List.filled_by(pairs.size, i => {
+    Comparison {
+      first: pairs[i].0,
+      second: pairs[i].1,
+      tally: tallies[i],
+      adjusted_p_value: adjusted[i],
+    }
+  })
+}
+
+// Holm's correction, which keeps the chance of any false finding among all the pairs within the
+// level.
+fn holm_adjusted(tallies: [Tally]) -> List<F64> {
+  order = List.filled_by(tallies.size, i => i).sorted_by(i => tallies[i].p_value())
+  var adjusted = List.filled(tallies.size, 0.0), highest = 0.0
+  for rank, i in order {
+    // Dividing last rounds just once, so a value that equals the level isn't pushed above it.
+    scaled = F64(tallies.size - rank) * F64(tallies[i].as_extreme) / F64(tallies[i].tried)
+    highest = max(highest, min(scaled, 1.0))
+    adjusted[i] = highest
+  }
+
+  adjusted
+}
+
+fn shuffle_test(first: [Bee], second: [Bee], shuffling: Shuffling) -> Tally {
   require first.size > 0 and second.size > 0
 
   if first.size > second.size { return shuffle_test(second, first, shuffling) }

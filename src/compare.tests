@@ -55,6 +55,26 @@ test "the real split is counted, so p is never zero" {
   expect shuffle_test(first, second, Shuffling { count: 99, seed: 1 }).p_value() == 0.01
 }
 
+fn out_of_1000(counts: [Int]) -> List<Tally> {
+  counts.map(as_extreme => Tally { as_extreme, tried: 1000, is_exact: false })
+}
+
+test "Holm's correction keeps the order of the p-values, and their ties" {
+  expect holm_adjusted(out_of_1000([10, 40, 30, 5])) == [0.03, 0.06, 0.06, 0.02]
+  expect holm_adjusted(out_of_1000([20, 900, 20, 600])) == [0.08, 1.0, 0.08, 1.0]
+  expect holm_adjusted([]).is_empty()
+}
+
+test "each pair is compared once" {
+  treatments = [
+    Treatment { name: "a", bees: one_flight_each([0, 5, 10, 15, 20]) },
+    Treatment { name: "b", bees: one_flight_each([0, 5, 10, 15, 20]) },
+    Treatment { name: "c", bees: one_flight_each([90, 95, 100, 105, 110]) },
+  ]
+  expect all_pairs(treatments, usual).map(pair => (pair.first + pair.second, pair.adjusted_p_value))
+    == [("ab", 1.0), ("ac", 6.0 / 252.0), ("bc", 6.0 / 252.0)]
+}
+
 // The plain version works from angles alone, since the dot product of two flights' profiles is
 // cos d + cos 2d, where d is the angle between them.
 fn likeness(a: Bee, b: Bee) -> F64 {

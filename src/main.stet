@@ -3,6 +3,7 @@ import cli
 import io
 import system
 import ./bees
+import ./compare
 import ./flights
 import ./report
 import ./summary
@@ -12,7 +13,9 @@ import ./summary
 // it reads standard input.
 data Options {
   file: cli.FileOrDash?,
-  alpha: summary.Alpha = 0.05,  // the significance level
+  alpha: summary.Alpha = 0.05,            // the significance level
+  shuffles: compare.ShuffleCount = 9999,  // how many shuffles compare each pair of treatments
+  seed: Int = 1,                          // the seed for those shuffles
 }
 
 Options is cli.Cli { file as "FILE", alpha as "--alpha LEVEL" }
@@ -20,7 +23,11 @@ Options is cli.Cli { file as "FILE", alpha as "--alpha LEVEL" }
 fn read_input(file: cli.FileOrDash?) -> List<u8> { io.reader_or_stdin(file?.path()).read_all() }
 
 fn analyze(input: [u8], options: Options) -> Text {
-  report.write(bees.into_treatments(flights.parse(input)), options.alpha)
+  treatments = bees.into_treatments(flights.parse(input))
+  report.write(treatments, options.alpha, compare.Shuffling {
+    count: options.shuffles,
+    seed: options.seed,
+  })
 }
 
 // Prints the message on standard error, with any control characters escaped, and returns the code.

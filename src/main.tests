@@ -26,6 +26,15 @@ test "--alpha sets what's significant" with scenarios {
   })
 }
 
+test "--shuffles and --seed reach the comparison" with scenarios {
+  input = header + List.filled_by(20, bee => "{bee},t{bee % 2},0,{bee * 10}\n").join("")
+  with_tool(() => {
+    output = run_command("--shuffles 99 --seed -7", input: input).stdout
+    expect output.contains("(seed -7)") and output.contains("t0 vs t1       100  ")
+    expect run_command("in --shuffles 0").exit_code == 2
+  })
+}
+
 test "a mistake in the table exits with 1, and prints no results" with scenarios {
   with_tool(() => {
     expect run_command("", input: header + "a,uv,0,10\nb,uv,0,\n")

@@ -3,14 +3,19 @@ import printf
 import unicode
 import ./angle { Angle }
 import ./bees { Treatment }
+import ./compare { Comparison, Shuffling }
 import ./rose
 import ./summary { Alpha, Arc, Preference, Summary }
 import ./von_mises { Model }
 
-pub fn write(treatments: [Treatment], alpha: Alpha) -> Text {
+pub fn write(treatments: [Treatment], alpha: Alpha, shuffling: Shuffling) -> Text {
   heading = "Headings are measured from the pattern. Significance level: {alpha}.\n"
     + "In a rose, a petal's area shows its share of the bees, and M marks a mean heading.\n"
-  sections = treatments.map(treatment => treatment_section(treatment, alpha))
+  var sections = treatments.map(treatment => treatment_section(treatment, alpha))
+  if treatments.size > 1 {
+    sections.push(comparison_section(compare.all_pairs(treatments, shuffling), alpha, shuffling))
+  }
+
   ([heading] + sections).join("\n")
 }
 
@@ -76,6 +81,27 @@ fn model_table(found: Summary, bee_count: Int) -> Text {
   }
 
   unicode.format_table(rows, [:left, :right, :right, :right, :right])
+}
+
+fn comparison_section(comparisons: [Comparison], alpha: Alpha, shuffling: Shuffling) -> Text {
+  var rows: List<List<Text>> = [["treatments", "splits", "p", "adjusted p", "result"]]
+  for pair in comparisons {
+    rows.push([
+      "{pair.first} vs {pair.second}",
+      if pair.tally.is_exact { "all {pair.tally.tried}" } else { "{pair.tally.tried}" },
+      probability(pair.tally.p_value()),
+      probability(pair.adjusted_p_value),
+      if pair.adjusted_p_value <= alpha { "different" } else { "not significant" },
+    ])
+  }
+
+  var body = unicode.format_table(rows, [:left, :right, :right, :right])
+  lowest_possible = F64(comparisons.size) / (F64(shuffling.count) + 1.0)
+  if lowest_possible > alpha {
+    body.add("With so few shuffles, no pair could be significant. Raise --shuffles.\n")
+  }
+
+  "Comparisons, by shuffling whole bees (seed {shuffling.seed})\n" + indent(body)
 }
 
 // It's wrapped after it's rounded, so that 359.96° doesn't print as 360.0°.

@@ -1,5 +1,7 @@
 import ./samples { one_flight_each }
 
+const usual = Shuffling { count: 9999, seed: 1 }
+
 fn section(headings: [Int]) -> Text {
   treatment_section(Treatment { name: "uv", bees: one_flight_each(headings) }, 0.05)
 }
@@ -51,7 +53,30 @@ test "no heading is reported without a significant preference" {
     and not text.contains("arc")
 }
 
+fn two_treatments(first_name: Str) -> List<Treatment> {
+  [
+    Treatment { name: first_name, bees: one_flight_each([350, 0, 5, 10]) },
+    Treatment { name: "uv", bees: one_flight_each([80, 90, 95, 100]) },
+  ]
+}
+
 test "a treatment's name can't control the terminal" {
-  text = write([Treatment { name: "a\u{1b}[2Jb", bees: one_flight_each([0]) }], 0.05)
-  expect not text.contains("\u{1b}")
+  expect not write(two_treatments("a\u{1b}[2Jb"), 0.05, usual).contains("\u{1b}")
+}
+
+test "treatments are compared if there are several" {
+  expect write(two_treatments("green"), 0.05, usual).ends_with("""
+    Comparisons, by shuffling whole bees (seed 1)
+      treatments   splits       p  adjusted p  result
+      green vs uv  all 70  0.0286      0.0286  different
+
+    """)
+  expect write(two_treatments("green"), 0.01, usual).ends_with("0.0286  not significant\n")
+  expect not write(two_treatments("green")[..1], 0.05, usual).contains("Comparisons")
+}
+
+test "it says so if there are too few shuffles to find anything" {
+  expect write(two_treatments("green"), 0.05, Shuffling { count: 18, seed: 1 }).contains("Raise")
+  expect not write(two_treatments("green"), 0.05, Shuffling { count: 19, seed: 1 })
+    .contains("Raise")
 }
