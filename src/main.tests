@@ -1,4 +1,5 @@
 // These tests run the real main on a simulated machine.
+import random
 import server/scenarios { CommandResult, run_command, start_command }
 
 const header = "bee,treatment,pattern,exit\n"
@@ -60,4 +61,86 @@ test "a reader that goes away ends the tool with 141" with scenarios {
     process.close_output()
     expect process.wait_for_exit(1m) == 141
   })
+}
+
+// The rules in NOTES.md, tried on the whole report. Angles are in tenths of a degree.
+data Row { bee: Int, pattern: Int, exit: Int }
+
+// The seed also chooses the scatter and the number of ends, so that every verdict comes up.
+fn experiment(edit rng: random.Rng) -> List<Row> {
+  scatter = rng.between(1, 1800)
+  ends = rng.between(1, 2)
+  List.filled_by(rng.between(1, 50), _ => {
+    pattern = rng.below(3600)
+    Row {
+      bee: rng.below(20),
+      pattern,
+      exit: pattern + rng.below(ends) * 1800 + rng.between(-scatter, scatter),
+    }
+  })
+}
+
+fn report_for(rows: [Row]) -> Text {
+  lines = rows.map(row => {
+    "{row.bee},t{row.bee % 2},{F64(row.pattern) / 10.0},{F64(row.exit) / 10.0}\n"
+  })
+
+  analyze(header + lines.join(""), Options { file: none, shuffles: 49 })
+}
+
+test "adding full turns to any angles changes nothing" (seed: u32) {
+  var rng = random.new(seed)
+  rows = experiment(edit rng)
+  turned = rows.map(row => Row {
+    bee: row.bee,
+    pattern: row.pattern + 3600 * rng.between(-1000, 1000),
+    exit: row.exit + 3600 * rng.between(-2, 2),
+  })
+
+  expect report_for(turned) == report_for(rows)
+}
+
+test "turning the pattern and the exit together changes nothing" (seed: u32) {
+  var rng = random.new(seed)
+  rows = experiment(edit rng)
+  turned = rows.map(row => {
+    turn = rng.below(3600)
+    Row { bee: row.bee, pattern: row.pattern + turn, exit: row.exit + turn }
+  })
+
+  expect report_for(turned) == report_for(rows)
+}
+
+test "the order of the rows changes nothing" (seed: u32) {
+  var rng = random.new(seed)
+  var rows = experiment(edit rng)
+  before = report_for(rows)
+  rng.shuffle(edit rows)
+  expect report_for(rows) == before
+}
+
+fn without_flight_counts(text: Str) -> List<Str> { text.lines().map(line => line.cut('(').0) }
+
+test "a bee that flies everything three times changes only the count of flights" (seed: u32) {
+  var rng = random.new(seed)
+  rows = experiment(edit rng)
+  repeats = rows.filter(row => row.bee == rows[0].bee)
+  expect without_flight_counts(report_for(rows + repeats + repeats))
+    == without_flight_counts(report_for(rows))
+}
+
+test "a treatment with no significant model shows no mean, in words or on its rose" (seed: u32) {
+  var rng = random.new(seed)
+  rows = experiment(edit rng).map(row => Row { ..row, bee: 2 * row.bee })
+  (_, some(section)) = report_for(rows).cut_text("t0: ") else panic("there's one treatment")
+  p_values = section.lines()
+    .filter(line => line.starts_with("  single-direction") or line.starts_with("  two-ended"))
+    .map(line => line.words().last()?.trim_prefix("<").to_float() else panic("a row ends with p"))
+
+  // A printed 0.0500 may be on either side of the level.
+  if p_values.all(p_value => p_value > 0.05) {
+    expect not section.contains("M") and not section.contains("arc")
+  } else if p_values.any(p_value => p_value < 0.05) {
+    expect section.contains("Mean heading") and section.contains("confidence arc")
+  }
 }

@@ -20,7 +20,7 @@ expect_text() {
 
 printf 'bee,treatment,pattern,exit\na,uv,0,10\na,uv,90,110\n' > in
 expect_exit 0 "$PROGRAM" in
-expect_text out '2 flights'
+expect_text out 'uv: n = 1 bee (2 flights)'
 
 printf 'bee,treatment,pattern,exit\na,uv,0,north\n' > damaged
 expect_exit 1 "$PROGRAM" damaged

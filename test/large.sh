@@ -1,0 +1,28 @@
+#!/bin/sh
+# Runs the built program, $PROGRAM, on a million flights by 3,000 bees, whose preferences are known.
+set -eu
+
+awk 'BEGIN {
+  print "bee,treatment,pattern,exit"
+  for (flight = 0; flight < 300; flight++) {
+    for (bee = 0; bee < 1000; bee++) {
+      pattern = (bee * 7 + flight * 13) % 360
+      scatter = (bee % 25 - 12) + (flight % 15 - 7) * 4
+      print "one" bee ",one way," pattern "," pattern + 350 + scatter
+      print "two" bee ",two ways," pattern "," pattern + 60 + scatter + flight % 2 * 180
+      print "any" bee ",anywhere," pattern "," pattern + bee * 0.36 + flight
+    }
+  }
+  for (flight = 0; flight < 100000; flight++) print "one0,one way,0,350"
+}' > flights.csv
+"$PROGRAM" flights.csv > out
+
+for text in \
+  'one way: n = 1,000 bees (400,000 flights)' \
+  'Single-direction preference. Mean heading: 350.0°.' \
+  'Two-ended preference. Mean headings: 60.0° and 240.0°.' \
+  'No significant preference.'
+do
+  grep -qF "$text" out || { echo "expected '$text' in: $(cat out)"; exit 1; }
+done
+[ "$(grep -c '0.0003  different$' out)" = 3 ]
