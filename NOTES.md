@@ -21,3 +21,18 @@
 5. Bees that fly both ways along a line are found to prefer that line. Their flights don't cancel.
 6. A shuffle moves whole bees. None is split, lost or copied, and each treatment keeps its size.
 7. No flight is dropped or guessed at. A row that can't be read stops the run, and is named.
+
+## Other rules
+- Angles are rounded to the nearest millionth of a degree as they're read, and a half rounds up.
+- Names of bees, treatments and columns ignore case and the spaces around them. A treatment that's
+  spelled in several ways is shown in one of them.
+- A row whose cells are all empty isn't a flight, and is passed over.
+- Treatments are listed in order of name. The order of the rows changes no number.
+- A lone bee has p = 1, so it never shows a preference. At the level 0.05 it takes four bees.
+- If a model's mean length is within a billionth of 1, its concentration and log-likelihood are
+  shown as "infinite". If both models' are, the single direction is chosen.
+- If a significant preference's arc can't exclude the directions at right angles to the mean (45°
+  from it, for a line), the mean is given and the arc is "too wide to determine".
+- A rose has twelve sectors, centered on 0°, 30° and so on. A heading on a border goes to the
+  sector that follows it. Each rose is scaled to its own largest petal.
+- If there are too few shuffles for any pair of treatments to be significant, the report says so.

@@ -144,3 +144,18 @@ test "a treatment with no significant model shows no mean, in words or on its ro
     expect section.contains("Mean heading") and section.contains("confidence arc")
   }
 }
+
+// This file was simulated with an axis of 90°, a direction of 355° and no preference.
+const arena: [u8] = embed "../examples/arena.csv"
+
+test "the example in the README" {
+  output = analyze(arena, Options { file: none })
+  expect output.contains(
+    each(
+      "depolarized: n = 10 bees (40 flights)\n  No significant preference.\n",
+      "Mean headings: 88.3° and 268.3°.\n  95% confidence arc: 80.0° to 96.2°, and 260.0° to 276.2°.\n",
+      "Mean heading: 340.2°.\n  95% confidence arc: 324.1° to 357.5°.\n",
+      "depolarized vs polarized            10000  0.0001      0.0003  different\n",
+    )
+  )
+}
