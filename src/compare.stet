@@ -1,5 +1,4 @@
 // Compares each pair of treatments by a permutation test, which shuffles whole bees between them.
-import arrays
 import math
 import random
 import ./bees { Bee, Treatment }
@@ -105,7 +104,8 @@ fn mean_profile(group: [Profile]) -> Profile {
     for i in 0..4 { total[i] += bee[i] }
   }
 
-  arrays.map(total, sum => sum / F64(group.size))
+  for edit part in total { part /= F64(group.size) }
+  total
 }
 
 fn variance_of_mean(group: [Profile], mean: Profile) -> F64 {
