@@ -1,9 +1,11 @@
 // Gathers flights into bees, and bees into treatments. From here on, the bee is the unit.
+part proofs/bees
+
 import ./angle { Angle }
-import ./flights { Flight }
+import ./flights { Flight, Name }
 
 pub data Bee { key: Text, headings: List<Angle> } where headings.size > 0
-pub data Treatment { name: Text, bees: List<Bee> } where bees.size > 0
+pub data Treatment { name: Name, bees: List<Bee> } where bees.size > 0
 
 pub data BeeInTwoTreatments { first: Flight, second: Flight }
 
@@ -13,21 +15,87 @@ pub fn BeeInTwoTreatments.message(self) -> Text {
     + "Each bee needs its own name and one treatment"
 }
 
+spec fn headings_of(flights: [Flight], bee_key: Text) -> [Angle] {
+  flights.filter(flight => flight.bee.key == bee_key).map(flight => flight.heading)
+}
+
+pub spec fn Treatment.holds(self, flight: Flight) -> Bool {
+  @name.key == flight.treatment.key and any bee in @bees { bee.key == flight.bee.key }
+}
+
+// True if each of its bees is listed once, flew in this treatment, and has just its own flights.
+pub spec fn Treatment.is_drawn_from(self, flights: [Flight]) -> Bool {
+  @bees.all_distinct(bee => bee.key) and every bee in @bees {
+    is_permutation(bee.headings, headings_of(flights, bee.key)) and any flight in flights {
+      flight.bee.key == bee.key and flight.treatment.key == @name.key
+    }
+  }
+}
+
+// True if every flight has reached its bee, in its own treatment, and nothing else has.
+pub spec fn is_grouping_of(treatments: [Treatment], flights: [Flight]) -> Bool {
+  treatments.all_distinct(treatment => treatment.name.key)
+    and (every flight in flights {
+      any treatment in treatments { treatment.holds(flight) }
+    })
+    and every treatment in treatments { treatment.is_drawn_from(flights) }
+}
+
 pub fn into_treatments(flights: [Flight]) -> List<Treatment> {
+  claim succeeds == has_one_treatment_each(flights)
+  claim if succeeds { is_grouping_of(result, flights) }
+
   check_one_treatment_each(flights)
 
   // Sorting keeps the order of the rows from affecting a sum's rounding or a seeded shuffle.
   sorted =
     flights.sorted_by(flight => (flight.treatment.key[..], flight.bee.key[..], flight.heading))
-  sorted.group_by(flight => flight.treatment.key).map((_, group) => {
-    Treatment { name: group[0].treatment.text, bees: into_bees(group) }
-  })
+  prove is_permutation(sorted, flights)
+  proof permutation_has_same_items(sorted, flights)
+  prove has_one_treatment_each(sorted)
+  treatments = group_by_treatment(sorted)
+  proof order_keeps_grouping(treatments, sorted, flights)
+  treatments
+}
+
+fn group_by_treatment(flights: [Flight]) -> List<Treatment> {
+  proved require has_one_treatment_each(flights)
+  claim is_grouping_of(result, flights)
+
+  groups = flights.group_by(flight => flight.treatment.key)
+  var treatments = List<Treatment>()
+  for key, members in groups {
+    invariant treatments.all_distinct(treatment => treatment.name.key)
+    invariant every treatment in treatments { not _rest.has(treatment.name.key) }
+    invariant every treatment in treatments { treatment.is_drawn_from(flights) }
+    invariant every flight in flights {
+      _rest.has(flight.treatment.key) or any treatment in treatments { treatment.holds(flight) }
+    }
+
+    treatment = Treatment { name: members[0].treatment, bees: into_bees(members) }
+    prove treatment.name.key == key
+    prove every bee in treatment.bees {
+      headings_of(members, bee.key) == headings_of(flights, bee.key)
+    } by {
+      treatment_has_whole_bee(flights, key, bee.key)
+    }
+
+    prove treatment.is_drawn_from(flights)
+    prove every flight in flights { flight.treatment.key != key or treatment.holds(flight) }
+    treatments.push(treatment)
+  }
+
+  treatments
+}
+
+pub spec fn has_one_treatment_each(flights: [Flight]) -> Bool {
+  every a in flights {
+    every b in flights { a.bee.key != b.bee.key or a.treatment.key == b.treatment.key }
+  }
 }
 
 fn check_one_treatment_each(flights: [Flight]) {
-  claim succeeds == every a in flights {
-    every b in flights { a.bee.key != b.bee.key or a.treatment.key == b.treatment.key }
-  }
+  claim succeeds == has_one_treatment_each(flights)
 
   var first_flights = Map<Text, Flight>()
   for at, flight in flights {
@@ -59,10 +127,7 @@ fn into_bees(flights: [Flight]) -> List<Bee> {
   }
 
   // It has all of its own flights, and no others.
-  claim every bee in result {
-    bee.headings
-      == flights.filter(flight => flight.bee.key == bee.key).map(flight => flight.heading)
-  }
+  claim every bee in result { bee.headings == headings_of(flights, bee.key) }
 
   flights
     .group_by(flight => flight.bee.key)

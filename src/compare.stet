@@ -21,7 +21,7 @@ pub fn all_pairs(treatments: [Treatment], shuffling: Shuffling) -> List<Comparis
   var pairs = List<(Text, Text)>(), tallies = List<Tally>()
   for at, first in treatments {
     for second in treatments[at + 1..] {
-      pairs.push((first.name, second.name))
+      pairs.push((first.name.text, second.name.text))
       tallies.push(shuffle_test(first.bees, second.bees, shuffling))
     }
   }

@@ -1,3 +1,4 @@
+import ./flights { Name }
 import ./samples { Colony, bee, one_flight_each }
 
 const usual = Shuffling { count: 9999, seed: 1 }
@@ -67,9 +68,9 @@ test "Holm's correction keeps the order of the p-values, and their ties" {
 
 test "each pair is compared once" {
   treatments = [
-    Treatment { name: "a", bees: one_flight_each([0, 5, 10, 15, 20]) },
-    Treatment { name: "b", bees: one_flight_each([0, 5, 10, 15, 20]) },
-    Treatment { name: "c", bees: one_flight_each([90, 95, 100, 105, 110]) },
+    Treatment { name: Name("a"), bees: one_flight_each([0, 5, 10, 15, 20]) },
+    Treatment { name: Name("b"), bees: one_flight_each([0, 5, 10, 15, 20]) },
+    Treatment { name: Name("c"), bees: one_flight_each([90, 95, 100, 105, 110]) },
   ]
   expect all_pairs(treatments, usual).map(pair => (pair.first + pair.second, pair.adjusted_p_value))
     == [("ab", 1.0), ("ac", 6.0 / 252.0), ("bc", 6.0 / 252.0)]

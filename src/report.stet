@@ -20,7 +20,7 @@ pub fn write(treatments: [Treatment], alpha: Alpha, shuffling: Shuffling) -> Tex
 }
 
 fn treatment_section(treatment: Treatment, alpha: Alpha) -> Text {
-  name = printf.replace_control_chars(treatment.name)
+  name = printf.replace_control_chars(treatment.name.text)
   bee_count = treatment.bees.size.with_noun("bee", "bees")
   flight_count = treatment.flight_count().with_noun("flight", "flights")
   found = summary.summarize(treatment.bees, alpha)

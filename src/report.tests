@@ -1,9 +1,10 @@
+import ./flights { Name }
 import ./samples { one_flight_each }
 
 const usual = Shuffling { count: 9999, seed: 1 }
 
 fn section(headings: [Int]) -> Text {
-  treatment_section(Treatment { name: "uv", bees: one_flight_each(headings) }, 0.05)
+  treatment_section(Treatment { name: Name("uv"), bees: one_flight_each(headings) }, 0.05)
 }
 
 test "an angle is rounded to a tenth, and never reaches 360" {
@@ -55,8 +56,8 @@ test "no heading is reported without a significant preference" {
 
 fn two_treatments(first_name: Str) -> List<Treatment> {
   [
-    Treatment { name: first_name, bees: one_flight_each([350, 0, 5, 10]) },
-    Treatment { name: "uv", bees: one_flight_each([80, 90, 95, 100]) },
+    Treatment { name: Name(first_name), bees: one_flight_each([350, 0, 5, 10]) },
+    Treatment { name: Name("uv"), bees: one_flight_each([80, 90, 95, 100]) },
   ]
 }
 
