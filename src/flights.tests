@@ -1,3 +1,4 @@
+import random
 import tasks
 
 const header = "bee,treatment,pattern,exit\n"
@@ -47,4 +48,57 @@ test "damaged input doesn't crash or hang the reader" (position: u16, new_byte: 
     limits: tasks.Limits { cpu: :total(1s), memory: 1 << 28 },
     () => refusal(input).size,
   )
+}
+
+// A table with its columns in any order, and with blank rows and notes of two lines in it, so that
+// a row's line can't be told from its position. If `bad_flight` is given, its exit is a word.
+fn untidy_table(seed: u32, count: Int, bad_flight: Int?) -> (Text, List<Flight>) {
+  var rng = random.new(seed)
+  var order: List<Int> = [0, 1, 2, 3, 4]
+  rng.shuffle(edit order)
+  separator = [",", ";", "\t"][rng.below(3)]
+  ending = ["\n", "\r\n"][rng.below(2)]
+  names = ["Bee", "TREATMENT", "pattern", " exit", "note"]
+
+  var text = order.map(i => names[i]).join(separator) + ending, flights = List<Flight>()
+  for number in 0..count {
+    if rng.chance(0.2) { text.add(separator.repeat(4 * rng.below(2)) + ending) }
+
+    // With so few values, many rows are the same, and each still has to count.
+    bee = "b{rng.below(2)}"
+    treatment = "t{rng.below(2)}"
+    pattern = 350 * rng.between(-1, 1)
+    exit = 200 * rng.between(0, 2)
+    flights.push(Flight {
+      bee: Name(bee),
+      treatment: Name(treatment),
+      heading: (exit - pattern).floor_mod(360) * angle.degree,
+      line: text.count("\n") + 1,
+    })
+
+    cells: List<Text> = [
+      bee,
+      " {treatment} ",
+      "{pattern}",
+      if bad_flight == number { "lost" } else { "{exit}" },
+      ["", "#", "\"slow;\n tired, wet\""][rng.below(3)],
+    ]
+    text.add(order.map(i => cells[i]).join(separator) + ending)
+  }
+
+  (text, flights)
+}
+
+type FlightCount = Int where 1 <= it <= 40
+
+test "every row of an untidy table becomes its own flight" (seed: u32, count: FlightCount) {
+  (text, flights) = untidy_table(seed, count, none)
+  expect parse(text) == flights
+}
+
+test "a bad row is named by its line, wherever it is" (seed: u32, count: FlightCount, at: u8) {
+  bad_flight = Int(at) % count
+  (text, flights) = untidy_table(seed, count, bad_flight)
+  expect refusal(text)
+    == "line {flights[bad_flight].line}: exit should be a number of degrees, but is \"lost\""
 }
