@@ -23,6 +23,17 @@ Options is cli.Cli { file as "FILE", alpha as "--alpha LEVEL" }
 fn read_input(file: cli.FileOrDash?) -> List<u8> { io.reader_or_stdin(file?.path()).read_all() }
 
 fn analyze(input: [u8], options: Options) -> Text {
+  // The report is about all of the input's flights, and uses the level that was asked for.
+  claim before report.write(treatments, alpha, _) {
+    alpha == options.alpha and any flights.parse(parsed) returned all {
+      parsed == input and bees.is_grouping_of(treatments, all)
+    }
+  }
+
+  claim if succeeds {
+    last report.write(_, _, _) returned written and result == written
+  }
+
   treatments = bees.into_treatments(flights.parse(input))
   report.write(treatments, options.alpha, compare.Shuffling {
     count: options.shuffles,

@@ -80,12 +80,16 @@ fn experiment(edit rng: random.Rng) -> List<Row> {
   })
 }
 
-fn report_for(rows: [Row]) -> Text {
+fn table_for(rows: [Row]) -> Text {
   lines = rows.map(row => {
     "{row.bee},t{row.bee % 2},{F64(row.pattern) / 10.0},{F64(row.exit) / 10.0}\n"
   })
 
-  analyze(header + lines.join(""), Options { file: none, shuffles: 49 })
+  header + lines.join("")
+}
+
+fn report_for(rows: [Row], alpha: summary.Alpha = 0.05) -> Text {
+  analyze(table_for(rows), Options { file: none, alpha, shuffles: 49 })
 }
 
 test "adding full turns to any angles changes nothing" (seed: u32) {
@@ -129,20 +133,70 @@ test "a bee that flies everything three times changes only the count of flights"
     == without_flight_counts(report_for(rows))
 }
 
-test "a treatment with no significant model shows no mean, in words or on its rose" (seed: u32) {
-  var rng = random.new(seed)
-  rows = experiment(edit rng).map(row => Row { ..row, bee: 2 * row.bee })
-  (_, some(section)) = report_for(rows).cut_text("t0: ") else panic("there's one treatment")
-  p_values = section.lines()
-    .filter(line => line.starts_with("  single-direction") or line.starts_with("  two-ended"))
-    .map(line => line.words().last()?.trim_prefix("<").to_float() else panic("a row ends with p"))
+fn one_treatment(edit rng: random.Rng) -> List<Row> {
+  experiment(edit rng).map(row => Row { ..row, bee: 2 * row.bee })
+}
 
-  // A printed 0.0500 may be on either side of the level.
-  if p_values.all(p_value => p_value > 0.05) {
-    expect not section.contains("M") and not section.contains("arc")
-  } else if p_values.any(p_value => p_value < 0.05) {
-    expect section.contains("Mean heading") and section.contains("confidence arc")
+fn section_for(rows: [Row], alpha: summary.Alpha) -> Text {
+  report_for(rows, alpha).cut_text("t0: ").1 else panic("there's one treatment")
+}
+
+// The printed p-values are rounded, so these come from the summary.
+fn p_values_for(rows: [Row]) -> List<F64> {
+  found = summary.summarize(bees.into_treatments(flights.parse(table_for(rows)))[0].bees, 0.5)
+  [found.single_direction.p_value, found.two_ended.p_value]
+}
+
+test "at any level, a mean is shown in words and on the rose just if a model is significant" (
+  seed: u32,
+) {
+  var rng = random.new(seed)
+  rows = one_treatment(edit rng)
+  p_values = p_values_for(rows)
+  lowest = min(p_values[0], p_values[1])
+
+  for level in [0.05, 1e-6, 0.001, 0.01, 0.3, 0.999, lowest, lowest.nextafter(0.0)] {
+    // A p of 1 isn't a level that can be asked for.
+    alpha = summary.Alpha.of(level) else continue
+    section = section_for(rows, alpha)
+    is_significant = lowest <= alpha
+    expect section.contains("No significant preference.") != is_significant
+    expect section.contains("Mean heading") == is_significant
+    expect section.contains("arc") == is_significant
+    expect section.replace("Mean", "").contains("M") == is_significant
+
+    printed = section.lines()
+      .filter(line => line.starts_with("  single-direction") or line.starts_with("  two-ended"))
+      .map(line => line.words().last() else panic("a row ends with p"))
+    expect printed.join(" ")
+      == p_values.map(p => if p < 0.0001 { "<0.0001" } else { p.to_fixed(4) }).join(" ")
   }
+}
+
+// By Zar's formula, worked out separately, p is 0.049998 in one table and 0.050002 in the other.
+test "a p that's printed as 0.0500 is judged before it's rounded" with scenarios {
+  with_tool(() => {
+    for (spread, verdict) in [("24.738", "Mean heading: 0.0°."), ("24.739", "No significant")] {
+      input = header + "a,uv,0,{spread}\nb,uv,0,{spread}\nc,uv,{spread},0\nd,uv,{spread},0\n"
+      output = run_command("", input: input).stdout
+      expect output.contains("  0.0500\n") and output.contains(verdict)
+      expect output.contains("Mean") != output.contains("No significant")
+    }
+  })
+}
+
+fn above_rose(section: Str) -> Str { section.cut_text("  0°\n").0 }
+
+test "with no preference, nothing but the rose tells which way the bees flew" (seed: u32) {
+  var rng = random.new(seed)
+  rows = one_treatment(edit rng)
+  turn = rng.between(1, 3599)
+  turned = rows.map(row => Row { ..row, exit: row.exit + turn })
+
+  // Fifty flights can't reach this level.
+  section = section_for(rows, 1e-100)
+  expect above_rose(section).contains("two-ended") and above_rose(section).size < section.size
+  expect above_rose(section_for(turned, 1e-100)) == above_rose(section)
 }
 
 // This file was simulated with an axis of 90°, a direction of 355° and no preference.

@@ -9,6 +9,20 @@ import ./summary { Alpha, Arc, Preference, Summary }
 import ./von_mises { Model }
 
 pub fn write(treatments: [Treatment], alpha: Alpha, shuffling: Shuffling) -> Text {
+  // Wherever it is in the report, an angle is written or marked only for a significant preference.
+  claim before degrees(_) {
+    last summary.summarize(_, _) returned found and found.is_significant(alpha)
+  }
+
+  claim before rose.draw(drawn, marks) {
+    last summary.summarize(summarized, _) returned found
+      and summarized == drawn
+      and marks.is_empty() != found.is_significant(alpha)
+  }
+
+  // Each treatment has its section, at the level that was asked for.
+  claim every treatment in treatments { result.contains(treatment_section(treatment, alpha)) }
+
   heading = "Headings are measured from the pattern. Significance level: {alpha}.\n"
     + "In a rose, a petal's area shows its share of the bees, and M marks a mean heading.\n"
   var sections = treatments.map(treatment => treatment_section(treatment, alpha))
@@ -20,16 +34,31 @@ pub fn write(treatments: [Treatment], alpha: Alpha, shuffling: Shuffling) -> Tex
 }
 
 fn treatment_section(treatment: Treatment, alpha: Alpha) -> Text {
+  spec summarized = summary.summarize(treatment.bees, alpha)
+  claim if not summarized.is_significant(alpha) {
+    result
+      == title(treatment)
+        + indent("No significant preference.\n")
+        + "\n"
+        + indent(model_table(summarized, treatment.bees.size))
+        + "\n"
+        + indent(rose.draw(treatment.bees, []))
+  }
+
+  found = summary.summarize(treatment.bees, alpha)
+  title(treatment)
+    + indent(verdict(found.preference, alpha))
+    + "\n"
+    + indent(model_table(found, treatment.bees.size))
+    + "\n"
+    + indent(rose.draw(treatment.bees, mean_headings(found.preference)))
+}
+
+fn title(treatment: Treatment) -> Text {
   name = printf.replace_control_chars(treatment.name.text)
   bee_count = treatment.bees.size.with_noun("bee", "bees")
   flight_count = treatment.flight_count().with_noun("flight", "flights")
-  found = summary.summarize(treatment.bees, alpha)
-  parts = [
-    verdict(found.preference, alpha),
-    model_table(found, treatment.bees.size),
-    rose.draw(treatment.bees, mean_headings(found.preference)),
-  ]
-  "{name}: n = {bee_count} ({flight_count})\n" + parts.map(part => indent(part)).join("\n")
+  "{name}: n = {bee_count} ({flight_count})\n"
 }
 
 fn mean_headings(preference: Preference?) -> List<Angle> {
@@ -43,6 +72,9 @@ fn mean_headings(preference: Preference?) -> List<Angle> {
 }
 
 fn verdict(preference: Preference?, alpha: Alpha) -> Text {
+  claim (result == "No significant preference.\n") == (preference is none)
+  claim if preference is some(given) { result.contains(degrees(given.mean)) }
+
   found = preference else return "No significant preference.\n"
   label = match found.model {
     :single_direction => "Single-direction preference. Mean heading"

@@ -30,12 +30,15 @@ pub fn Summary.evidence(self, model: Model) -> Evidence {
   }
 }
 
+pub spec fn Summary.is_significant(self, alpha: Alpha) -> Bool {
+  @single_direction.p_value <= alpha or @two_ended.p_value <= alpha
+}
+
 pub fn summarize(bees: [Bee], alpha: Alpha) -> Summary {
   require bees.size > 0
 
   // A mean is given just when a model is significant, and it's the mean of such a model.
-  claim (result.preference is not none)
-    == (result.single_direction.p_value <= alpha or result.two_ended.p_value <= alpha)
+  claim (result.preference is not none) == result.is_significant(alpha)
   claim if result.preference is some(found) { result.evidence(found.model).p_value <= alpha }
 
   single_direction = weigh(bee_vectors(bees, :single_direction))
