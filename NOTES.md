@@ -1,6 +1,10 @@
 # Notes
 
 ## Open questions about the spec
+- **Should an arc allow for being shown only after a significant test?** It doesn't. Its level is a
+  share of all experiments, as is usual, so when a preference is weak and seldom detected, many of
+  the arcs that are shown miss the true mean (README.md has figures). Allowing for that would take
+  another method, with much wider arcs for results that are barely significant.
 - **May one bee fly in several treatments?** Whole bees are shuffled between treatments, so each
   bee has to belong to one. A file that has a bee in two is refused, since it can't be told whether
   that's one bee tested twice, which needs a paired test, or two bees with one name.

@@ -1,3 +1,4 @@
+import math
 import random
 import ./angle { degree }
 import ./samples { Colony, bee, one_flight_each }
@@ -55,10 +56,13 @@ test "a bee that repeats its flights changes nothing" (seed: u32, repeats: u8) {
   }
 }
 
-fn share_of_trials(colony: Colony, is_counted: fn(Preference?) -> Bool) -> F64 {
+fn trials(colony: Colony, alpha: Alpha, count: Int = 2000) -> List<Preference?> {
   var rng = random.new(1)
-  outcomes = List.filled_by(2000, _ => summarize(colony.draw(edit rng), 0.05).preference)
-  F64(outcomes.count(is_counted)) / 2000.0
+  List.filled_by(count, _ => summarize(colony.draw(edit rng), alpha).preference)
+}
+
+fn share_of_trials(colony: Colony, is_counted: fn(Preference?) -> Bool) -> F64 {
+  F64(trials(colony, 0.05).count(is_counted)) / 2000.0
 }
 
 // 6.5% is three standard errors above 5%.
@@ -105,4 +109,118 @@ test "the 95% arc holds the true mean 95% of the time, though a bee's flights ar
   })
 
   expect 0.935 < covered < 0.965
+}
+
+fn Arc.width(self) -> Angle { angle.wrap(@to - @from) }
+fn Arc.holds(self, direction: Angle) -> Bool { angle.wrap(direction - @from) <= @width() }
+
+// Returns, for each trial that gave an arc, whether the arc held the colony's mean. A line has two
+// ends, so either will do, whether the colony or the verdict is two-ended.
+fn arc_outcomes(colony: Colony, found: [Preference?]) -> List<Bool> {
+  mean = angle.from_radians(colony.mean.to_radians())
+  found.filter_map(preference => {
+    around = try preference?.arc
+    is_line = colony.is_two_ended or preference?.model == Model.two_ended
+    around.holds(mean) or (is_line and around.opposite().holds(mean))
+  })
+}
+
+// True if the count is within three standard errors of that share of the trials.
+fn is_about(count: Int, share: F64) -> Bool {
+  (F64(count) / 2000.0).is_near(share, 3.0 * (share * (1.0 - share) / 2000.0).sqrt())
+}
+
+test "an arc that passes through 0° holds the true mean as often as its level says" {
+  set_time_limit(120s)
+  alpha = each(0.01, 0.05, 0.2)
+  colony = Colony {
+    bees: 12,
+    flights: 2,
+    between_bees: 12.0,
+    within_bee: 6.0,
+    is_two_ended: each(false, true),
+    mean: 359.0,
+  }
+
+  found = trials(colony, alpha)
+
+  expect is_about(arc_outcomes(colony, found).count(is_held => is_held), 1.0 - alpha)
+  expect found.count(preference => preference?.arc is some(around) and around.from > around.to)
+    > 500
+}
+
+// This is a share of all the trials, since many of them show no preference and so have no arc.
+// The method is approximate here: 40,000 trials of each colony gave from 3.9% to 5.7%. That leaves
+// less room for chance inside the usual bounds, so it takes more trials.
+test "with a weak preference, about one trial in twenty gives an arc that misses" {
+  set_time_limit(120s)
+  model = each(Model.all)
+  (bees, scatter) = each((8, 70.0), (15, 70.0), (30, 100.0))
+  colony = Colony {
+    bees,
+    flights: 1,
+    between_bees: scatter / F64(model.ends),
+    within_bee: 0.0,
+    is_two_ended: model == :two_ended,
+    mean: 10.0,
+  }
+
+  outcomes = arc_outcomes(colony, trials(colony, 0.05, count: 8000))
+  expect 0.15 < F64(outcomes.size) / 8000.0 < 0.7
+  expect 0.035 < F64(outcomes.count(is_held => not is_held)) / 8000.0 < 0.065
+}
+
+// README.md warns of this, with these numbers.
+test "of the arcs that a weak preference does give, more than one in twenty miss" {
+  set_time_limit(120s)
+  colony = Colony { bees: 8, flights: 1, between_bees: 70.0, within_bee: 0.0 }
+  outcomes = arc_outcomes(colony, trials(colony, 0.05))
+  expect is_about(outcomes.size, 0.27)
+  expect (F64(outcomes.count(is_held => not is_held)) / F64(outcomes.size)).is_near(0.2, 0.05)
+}
+
+// The plain version, from angles alone: Student's t for the bees' components across a direction.
+fn t_across(bees: [Bee], model: Model, direction: Angle) -> F64 {
+  across = bees.map(one => {
+    sines = one.headings.map(
+      heading => (F64(model.ends * (heading - direction)) / 1e6).to_radians().sin()
+    )
+    math.sum(sines) / F64(sines.size)
+  })
+
+  n = F64(bees.size)
+  mean = math.sum(across) / n
+  mean / (math.sum_of(across, value => (value - mean).powi(2)) / (n - 1.0) / n).sqrt()
+}
+
+test "any arc holds its mean, and ends where the t test begins to reject" (
+  seed: u32,
+  model: Model,
+) {
+  var rng = random.new(seed)
+  bees = Colony {
+    bees: 11,
+    flights: rng.between(1, 3),
+    mean: 360.0 * rng.float(),
+    between_bees: (5.0 + 120.0 * rng.float()) / F64(model.ends),
+    within_bee: 20.0,
+    is_two_ended: model == :two_ended,
+  }.draw(edit rng)
+
+  // These are from a table of Student's t, with 10 degrees of freedom.
+  for (alpha, critical) in [(0.01, 3.16927), (0.05, 2.22814), (0.2, 1.37218)] {
+    found = describe(bees, model, alpha)
+    quarter = 90 * degree / model.ends
+    expect t_across(bees, model, found.mean).is_near(0.0, 1e-4)
+
+    sideways = t_across(bees, model, angle.wrap(found.mean - quarter))
+    if found.arc is some(around) {
+      expect sideways > critical - 1e-4
+      expect around.holds(found.mean) and around.width() <= 2 * quarter
+      expect t_across(bees, model, around.from).is_near(critical, 1e-4)
+      expect t_across(bees, model, around.to).is_near(-critical, 1e-4)
+    } else {
+      expect 0.0 <= sideways < critical + 1e-4
+    }
+  }
 }
