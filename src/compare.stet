@@ -11,45 +11,158 @@ pub data Shuffling { count: ShuffleCount, seed: Int }
 
 // `as_extreme` of the `tried` splits were at least as far apart as the real one, which is among
 // them. If the tally is exact, those are all the splits that there are.
-pub data Tally { as_extreme: Int, tried: Int, is_exact: Bool }
+pub data Tally { as_extreme: Int, tried: Int, is_exact: Bool } where 1 <= as_extreme <= tried
 
 pub fn Tally.p_value(self) -> F64 { F64(@as_extreme) / F64(@tried) }
 
 pub data Comparison { first: Text, second: Text, tally: Tally, adjusted_p_value: F64 }
 
 pub fn all_pairs(treatments: [Treatment], shuffling: Shuffling) -> List<Comparison> {
-  var pairs = List<(Text, Text)>(), tallies = List<Tally>()
-  for at, first in treatments {
-    for second in treatments[at + 1..] {
-      pairs.push((first.name.text, second.name.text))
-      tallies.push(shuffle_test(first.bees, second.bees, shuffling))
-    }
+  spec all = pairs_below(treatments.size)
+  claim result.size == all.size
+
+  // A pair's names, its tally and its adjusted p all belong together.
+  claim every i, (first, second) in all {
+    result[i].first == treatments[first].name.text
+      and result[i].second == treatments[second].name.text
+      and result[i].tally
+        == shuffle_test(treatments[first].bees, treatments[second].bees, shuffling)
   }
 
+  claim identical(
+    result.map(pair => pair.adjusted_p_value),
+    holm_adjusted(result.map(pair => pair.tally)),
+  )
+
+  pairs = pairs_below(treatments.size)
+  tallies = List.filled_by(
+    pairs.size,
+    i => shuffle_test(treatments[pairs[i].0].bees, treatments[pairs[i].1].bees, shuffling),
+  )
   adjusted = holm_adjusted(tallies)
-  List.filled_by(pairs.size, i => {
+  comparisons = List.filled_by(pairs.size, i => {
     Comparison {
-      first: pairs[i].0,
-      second: pairs[i].1,
+      first: treatments[pairs[i].0].name.text,
+      second: treatments[pairs[i].1].name.text,
       tally: tallies[i],
       adjusted_p_value: adjusted[i],
     }
   })
+
+  prove comparisons.map(pair => pair.tally) == tallies
+  comparisons
+}
+
+// Returns each pair of positions once, in order.
+fn pairs_below(count: Size) -> List<(Int, Int)> {
+  claim every (first, second) in result { 0 <= first < second < count }
+  claim every first in 0..count {
+    every second in first + 1..count { result.has((first, second)) }
+  }
+
+  claim every i in 0..result.size {
+    every j in 0..i { result[j] < result[i] }
+  }
+
+  var pairs = List<(Int, Int)>()
+  for first in 0..count {
+    invariant every (a, b) in pairs { 0 <= a < b < count and a < first }
+    invariant every a in 0..first {
+      every b in a + 1..count { pairs.has((a, b)) }
+    }
+
+    invariant every i in 0..pairs.size {
+      every j in 0..i { pairs[j] < pairs[i] }
+    }
+
+    for second in first + 1..count {
+      invariant every (a, b) in pairs {
+        0 <= a < b < count and (a < first or (a == first and b < second))
+      }
+
+      invariant every a in 0..first {
+        every b in a + 1..count { pairs.has((a, b)) }
+      }
+
+      invariant every b in first + 1..second { pairs.has((first, b)) }
+      invariant every i in 0..pairs.size {
+        every j in 0..i { pairs[j] < pairs[i] }
+      }
+
+      pairs.push((first, second))
+    }
+  }
+
+  pairs
 }
 
 // Holm's correction, which keeps the chance of any false finding among all the pairs within the
 // level.
 fn holm_adjusted(tallies: [Tally]) -> List<F64> {
-  order = List.filled_by(tallies.size, i => i).sorted_by(i => tallies[i].p_value())
+  claim result.size == tallies.size
+
+  // The lowest p is multiplied by the number of pairs, the next by one less, and so on. Each is
+  // then raised to the highest before it.
+  spec ranked = lowest_first(tallies)
+  claim every rank, i in ranked { result[i] == holm_value(tallies, ranked, rank) }
+
+  // The correction never makes a pair look more significant, or puts it ahead of a stronger one.
+  claim every i, tally in tallies { tally.p_value() <= result[i] <= 1.0 }
+  claim every i, stronger in tallies {
+    every j, weaker in tallies {
+      if stronger.p_value() < weaker.p_value() { result[i] <= result[j] }
+    }
+  }
+
+  order = lowest_first(tallies)
   var adjusted = List.filled(tallies.size, 0.0), highest = 0.0
   for rank, i in order {
-    // Dividing last rounds just once, so a value that equals the level isn't pushed above it.
-    scaled = F64(tallies.size - rank) * F64(tallies[i].as_extreme) / F64(tallies[i].tried)
-    highest = max(highest, min(scaled, 1.0))
+    invariant adjusted.size == tallies.size and 0.0 <= highest <= 1.0
+    invariant highest == holm_value(tallies, order, rank - 1)
+    invariant every done in 0..rank { adjusted[order[done]] == holm_value(tallies, order, done) }
+    invariant every done in 0..rank {
+      tallies[order[done]].p_value() <= adjusted[order[done]] <= highest
+    }
+
+    invariant every done in 0..rank {
+      every earlier in 0..done { adjusted[order[earlier]] <= adjusted[order[done]] }
+    }
+
+    highest = max(highest, tallies[i].p_value_times(tallies.size - rank))
     adjusted[i] = highest
   }
 
   adjusted
+}
+
+spec fn holm_value(tallies: [Tally], order: [Int], rank: Int) -> F64 {
+  decreases rank + 1
+
+  if not 0 <= rank < min(order.size, tallies.size) { return 0.0 }
+  tally = tallies.get(order[rank]) else return 0.0
+  max(holm_value(tallies, order, rank - 1), tally.p_value_times(tallies.size - rank))
+}
+
+// Returns the tallies' positions, in order of their p-values.
+fn lowest_first(tallies: [Tally]) -> List<Int> {
+  claim result.size == tallies.size and result.all_distinct(i => i)
+  claim every i in result { 0 <= i < tallies.size }
+  claim every i in 0..tallies.size { result.has(i) }
+  claim every rank in 0..result.size {
+    every earlier in 0..rank {
+      tallies[result[earlier]].p_value() <= tallies[result[rank]].p_value()
+    }
+  }
+
+  List.filled_by(tallies.size, i => i).sorted_by(i => tallies[i].p_value())
+}
+
+// Dividing last rounds just once, so a value that equals the level isn't pushed above it.
+fn Tally.p_value_times(self, factor: Int) -> F64 {
+  claim if factor >= 1 { 0.0 < @p_value() <= result <= 1.0 }
+  claim if factor >= 1 { (result - min(F64(factor) * @p_value(), 1.0)).abs() <= 1e-12 }
+
+  min(F64(factor) * F64(@as_extreme) / F64(@tried), 1.0)
 }
 
 fn shuffle_test(first: [Bee], second: [Bee], shuffling: Shuffling) -> Tally {

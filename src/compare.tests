@@ -1,5 +1,5 @@
 import ./flights { Name }
-import ./samples { Colony, bee, one_flight_each }
+import ./samples { Colony, bee, closed_test_p_value, one_flight_each }
 
 const usual = Shuffling { count: 9999, seed: 1 }
 
@@ -64,6 +64,28 @@ test "Holm's correction keeps the order of the p-values, and their ties" {
   expect holm_adjusted(out_of_1000([10, 40, 30, 5])) == [0.03, 0.06, 0.06, 0.02]
   expect holm_adjusted(out_of_1000([20, 900, 20, 600])) == [0.08, 1.0, 0.08, 1.0]
   expect holm_adjusted([]).is_empty()
+}
+
+test "Holm's correction matches the plain version, with ties and unlike numbers of splits" (
+  seed: u32,
+) {
+  var rng = random.new(seed)
+  tallies = List.filled_by(rng.between(1, 10), _ => {
+    Tally {
+      as_extreme: rng.between(1, 10),
+      tried: [10, 70, 100, 1000][rng.below(4)],
+      is_exact: true,
+    }
+  })
+
+  for pair, adjusted in holm_adjusted(tallies) {
+    expect adjusted.is_near(closed_test_p_value(tallies.map(tally => tally.p_value()), pair), 1e-12)
+  }
+}
+
+test "an adjusted p that equals the level isn't rounded above it" {
+  // 3 × 0.1 is above 0.3 in floating point.
+  expect holm_adjusted(out_of_1000([100, 900, 900]))[0] == 0.3
 }
 
 test "each pair is compared once" {
@@ -140,4 +162,19 @@ test "a change of concentration alone is found" {
   set_time_limit(120s)
   tight = Colony { bees: 12, flights: 5, between_bees: 10.0, within_bee: 15.0 }
   expect share_that_differ(tight, Colony { ..tight, within_bee: 70.0 }) > 0.95
+}
+
+// Without the correction, about one experiment in five would have a false finding.
+test "among four like treatments, it's rare for any pair to seem to differ" {
+  set_time_limit(120s)
+  colony = Colony { bees: 6, flights: 2, between_bees: 40.0, within_bee: 20.0 }
+  var rng = random.new(1), false_findings = 0
+  for seed in 0..1000 {
+    treatments =
+      List.filled_by(4, i => Treatment { name: Name("t{i}"), bees: colony.draw(edit rng) })
+    pairs = all_pairs(treatments, Shuffling { count: 119, seed })
+    if pairs.any(pair => pair.adjusted_p_value <= 0.05) { false_findings += 1 }
+  }
+
+  expect 20 < false_findings < 71
 }

@@ -1,6 +1,7 @@
 // These tests run the real main on a simulated machine.
 import random
 import server/scenarios { CommandResult, run_command, start_command }
+import ./samples
 
 const header = "bee,treatment,pattern,exit\n"
 
@@ -64,39 +65,40 @@ test "a reader that goes away ends the tool with 141" with scenarios {
 }
 
 // The rules in NOTES.md, tried on the whole report. Angles are in tenths of a degree.
-data Row { bee: Int, pattern: Int, exit: Int }
+data Row { bee: Int, treatment: Int, pattern: Int, exit: Int }
 
-// The seed also chooses the scatter and the number of ends, so that every verdict comes up.
+// The seed also chooses the scatter, the number of ends and each treatment's direction, so that
+// every verdict comes up.
 fn experiment(edit rng: random.Rng) -> List<Row> {
   scatter = rng.between(1, 1800)
   ends = rng.between(1, 2)
-  List.filled_by(rng.between(1, 50), _ => {
+  directions = List.filled_by(rng.between(2, 4), _ => 900 * rng.below(3))
+  List.filled_by(rng.between(1, 25 * directions.size), _ => {
+    bee = rng.below(10 * directions.size)
+    treatment = bee % directions.size
     pattern = rng.below(3600)
-    Row {
-      bee: rng.below(20),
-      pattern,
-      exit: pattern + rng.below(ends) * 1800 + rng.between(-scatter, scatter),
-    }
+    heading = directions[treatment] + rng.below(ends) * 1800 + rng.between(-scatter, scatter)
+    Row { bee, treatment, pattern, exit: pattern + heading }
   })
 }
 
 fn table_for(rows: [Row]) -> Text {
   lines = rows.map(row => {
-    "{row.bee},t{row.bee % 2},{F64(row.pattern) / 10.0},{F64(row.exit) / 10.0}\n"
+    "{row.bee},t{row.treatment},{F64(row.pattern) / 10.0},{F64(row.exit) / 10.0}\n"
   })
 
   header + lines.join("")
 }
 
 fn report_for(rows: [Row], alpha: summary.Alpha = 0.05) -> Text {
-  analyze(table_for(rows), Options { file: none, alpha, shuffles: 49 })
+  analyze(table_for(rows), Options { file: none, alpha, shuffles: 199 })
 }
 
 test "adding full turns to any angles changes nothing" (seed: u32) {
   var rng = random.new(seed)
   rows = experiment(edit rng)
   turned = rows.map(row => Row {
-    bee: row.bee,
+    ..row,
     pattern: row.pattern + 3600 * rng.between(-1000, 1000),
     exit: row.exit + 3600 * rng.between(-2, 2),
   })
@@ -109,7 +111,7 @@ test "turning the pattern and the exit together changes nothing" (seed: u32) {
   rows = experiment(edit rng)
   turned = rows.map(row => {
     turn = rng.below(3600)
-    Row { bee: row.bee, pattern: row.pattern + turn, exit: row.exit + turn }
+    Row { ..row, pattern: row.pattern + turn, exit: row.exit + turn }
   })
 
   expect report_for(turned) == report_for(rows)
@@ -134,7 +136,7 @@ test "a bee that flies everything three times changes only the count of flights"
 }
 
 fn one_treatment(edit rng: random.Rng) -> List<Row> {
-  experiment(edit rng).map(row => Row { ..row, bee: 2 * row.bee })
+  experiment(edit rng).map(row => Row { ..row, treatment: 0 })
 }
 
 fn section_for(rows: [Row], alpha: summary.Alpha) -> Text {
@@ -193,10 +195,70 @@ test "with no preference, nothing but the rose tells which way the bees flew" (s
   turn = rng.between(1, 3599)
   turned = rows.map(row => Row { ..row, exit: row.exit + turn })
 
-  // Fifty flights can't reach this level.
+  // Forty bees can't reach this level.
   section = section_for(rows, 1e-100)
   expect above_rose(section).contains("two-ended") and above_rose(section).size < section.size
   expect above_rose(section_for(turned, 1e-100)) == above_rose(section)
+}
+
+data PrintedPair { first: Text, second: Text, p_value: F64, adjusted: F64, is_different: Bool }
+
+// A row's words are: first, "vs", second, perhaps "all", splits, p, adjusted p and the result.
+fn printed_pairs(output: Str) -> List<PrintedPair> {
+  output.lines().filter(line => line.contains(" vs ")).map(line => {
+    words = line.words().filter(word => word != "all")
+    numbers = words[3..6].map(word => word.to_float() else panic("these are numbers"))
+    PrintedPair {
+      first: words[0],
+      second: words[2],
+      // There are few splits, so the count of those as extreme undoes the rounding of p.
+      p_value: (numbers[1] * numbers[0]).round() / numbers[0],
+      adjusted: numbers[2],
+      is_different: words[6] == "different",
+    }
+  })
+}
+
+fn treatments_in(rows: [Row]) -> List<Int> {
+  Set.of(rows.map(row => row.treatment)).keys().sorted()
+}
+
+test "each pair's row has the p of that pair alone, and its own adjusted p" (seed: u32) {
+  var rng = random.new(seed)
+  rows = experiment(edit rng)
+  alpha = [0.03, 0.05, 0.3][rng.below(3)]
+  pairs = printed_pairs(report_for(rows, alpha))
+
+  var expected = List<(Text, Text, F64)>()
+  present = treatments_in(rows)
+  for at, first in present {
+    for second in present[at + 1..] {
+      alone = printed_pairs(report_for(rows.filter(row => [first, second].has(row.treatment))))
+      expected.push(("t{first}", "t{second}", alone[0].p_value))
+    }
+  }
+
+  expect pairs.map(pair => (pair.first, pair.second, pair.p_value)) == expected
+  for i, pair in pairs {
+    adjusted = samples.closed_test_p_value(expected.map(entry => entry.2), i)
+    expect pair.adjusted.is_near(adjusted, 0.00005 + 1e-12)
+    expect pair.is_different == (adjusted <= alpha + 1e-12)
+  }
+}
+
+test "each treatment's section counts its own bees, and ignores the other treatments" (seed: u32) {
+  var rng = random.new(seed)
+  rows = experiment(edit rng)
+  output = report_for(rows)
+  expect output.count(": n = ") == treatments_in(rows).size
+
+  for treatment in treatments_in(rows) {
+    own = rows.filter(row => row.treatment == treatment)
+    bee_count = Set.of(own.map(row => row.bee)).size.with_noun("bee", "bees")
+    title = "t{treatment}: n = {bee_count} ({own.size.with_noun("flight", "flights")})\n"
+    (_, some(section)) = report_for(own).cut_text(title) else panic("the title is wrong")
+    expect output.contains(title + section)
+  }
 }
 
 // This file was simulated with an axis of 90°, a direction of 355° and no preference.

@@ -1,4 +1,4 @@
-// Bees for the tests of several modules.
+// Bees and plain versions for the tests of several modules.
 import random
 import ./angle
 import ./bees { Bee }
@@ -30,4 +30,23 @@ pub fn Colony.draw(self, edit rng: random.Rng) -> List<Bee> {
 
     Bee { key: "", headings }
   })
+}
+
+// Holm's correction in its plain form, with no sorting: a pair is different if Bonferroni's test
+// finds a difference in every set of pairs that has it.
+pub fn closed_test_p_value(p_values: [F64], pair: Int) -> F64 {
+  var highest = 0.0
+  for mask in 0..1 << p_values.size {
+    if ((mask >> pair) & 1) == 0 { continue }
+    var size = 0.0, lowest = 1.0
+    for i, p_value in p_values {
+      if ((mask >> i) & 1) == 0 { continue }
+      size += 1.0
+      lowest = min(lowest, p_value)
+    }
+
+    highest = max(highest, min(size * lowest, 1.0))
+  }
+
+  highest
 }
