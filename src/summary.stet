@@ -41,10 +41,20 @@ pub fn summarize(bees: [Bee], alpha: Alpha) -> Summary {
   claim (result.preference is not none) == result.is_significant(alpha)
   claim if result.preference is some(found) { result.evidence(found.model).p_value <= alpha }
 
+  // A model's results come from one vector for each bee, and from nothing else.
+  claim identical(result.single_direction, weigh(bee_vectors(bees, :single_direction)))
+  claim identical(result.two_ended, weigh(bee_vectors(bees, :two_ended)))
+  claim if result.preference is some(found) {
+    found == describe(bee_vectors(bees, found.model), found.model, alpha)
+  }
+
+  // No number of flights makes one bee a sample.
+  claim if bees.size == 1 { result.preference is none }
+
   single_direction = weigh(bee_vectors(bees, :single_direction))
   two_ended = weigh(bee_vectors(bees, :two_ended))
-  preference =
-    choose_model(single_direction, two_ended, alpha).map(model => describe(bees, model, alpha))
+  preference = choose_model(single_direction, two_ended, alpha)
+    .map(model => describe(bee_vectors(bees, model), model, alpha))
   Summary { single_direction, two_ended, preference }
 }
 
@@ -67,10 +77,11 @@ fn choose_model(single_direction: Evidence, two_ended: Evidence, alpha: Alpha) -
   }
 }
 
-fn describe(bees: [Bee], model: Model, alpha: Alpha) -> Preference {
+fn describe(vectors: [Vector], model: Model, alpha: Alpha) -> Preference {
+  require vectors.size >= 2
+
   claim result.model == model
 
-  vectors = bee_vectors(bees, model)
   mean = vector.mean(vectors).direction() / model.ends
   confidence_arc = arc.reach(vectors, alpha).map(reach => Arc {
     from: angle.wrap(mean - angle.from_radians(reach.below) / model.ends),
@@ -78,4 +89,26 @@ fn describe(bees: [Bee], model: Model, alpha: Alpha) -> Preference {
   })
 
   Preference { model, mean, arc: confidence_arc }
+}
+
+// Flights to opposite ends of a line don't cancel: they count just as if they all went to one end.
+pub proof fn either_end_is_the_same_line(bees: [Bee], reversed: [Bee], alpha: Alpha) {
+  require bees.size > 0, reversed.size == bees.size
+  require every i, bee in bees { von_mises.fly_same_lines(reversed[i], bee) }
+
+  claim if summarize(bees, alpha) returns one and summarize(reversed, alpha) returns other {
+    identical(one.two_ended, other.two_ended)
+      and if one.preference?.model == Model.two_ended
+          and other.preference?.model == Model.two_ended {
+            one.preference == other.preference
+          }
+  }
+
+  prove every i, bee in bees {
+    identical(Model.two_ended.bee_vector(reversed[i]), Model.two_ended.bee_vector(bee))
+  } by {
+    von_mises.opposite_flights_agree(reversed[i], bee)
+  }
+
+  prove identical(bee_vectors(reversed, :two_ended), bee_vectors(bees, :two_ended))
 }

@@ -22,6 +22,15 @@ test "bees that fly both ways along a line prefer that line" {
   expect verdict(bees) == (Model.two_ended, 120 * degree)
 }
 
+test "a line is found in any direction, whether the ends differ by bee or by flight" (axis: Angle) {
+  offsets = [-10, -5, -2, 2, 5, 10]
+  by_bee = offsets.flat_map(offset => [bee([offset]), bee([offset + 180])])
+  by_flight = offsets.map(offset => bee([offset, offset + 180]))
+  bees = each(by_bee, by_flight)
+    .map(one => Bee { ..one, headings: one.headings.map(heading => angle.wrap(heading + axis)) })
+  expect verdict(bees) == (Model.two_ended, axis % (180 * degree))
+}
+
 test "a line is still found when one of its ends is more popular" {
   bees = one_flight_each([80, 85, 85, 90, 90, 90, 90, 95, 95, 100, 265, 275])
   expect summarize(bees, 0.05).single_direction.p_value < 0.05
@@ -209,7 +218,7 @@ test "any arc holds its mean, and ends where the t test begins to reject" (
 
   // These are from a table of Student's t, with 10 degrees of freedom.
   for (alpha, critical) in [(0.01, 3.16927), (0.05, 2.22814), (0.2, 1.37218)] {
-    found = describe(bees, model, alpha)
+    found = describe(bee_vectors(bees, model), model, alpha)
     quarter = 90 * degree / model.ends
     expect t_across(bees, model, found.mean).is_near(0.0, 1e-4)
 

@@ -23,6 +23,20 @@ pub fn Model.bee_vector(self, bee: Bee) -> Vector {
   if mean.length() < rounding_noise { vector.zero } else { mean }
 }
 
+// True if each flight of one bee goes the same way as the other's, or just the opposite way.
+pub spec fn fly_same_lines(a: Bee, b: Bee) -> Bool {
+  a.headings.size == b.headings.size
+    and every i, heading in a.headings { (heading - b.headings[i]) % (180 * angle.degree) == 0 }
+}
+
+pub proof fn opposite_flights_agree(a: Bee, b: Bee) {
+  require fly_same_lines(a, b)
+
+  claim identical(Model.two_ended.bee_vector(a), Model.two_ended.bee_vector(b))
+
+  prove every i, heading in a.headings { angle.wrap(heading * 2) == angle.wrap(b.headings[i] * 2) }
+}
+
 // If the headings have no spread at all, `concentration` and `log_likelihood` are infinite.
 pub data Fit { mean_length: F64, concentration: F64, log_likelihood: F64 }
 
