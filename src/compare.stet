@@ -168,6 +168,12 @@ fn Tally.p_value_times(self, factor: Int) -> F64 {
 fn shuffle_test(first: [Bee], second: [Bee], shuffling: Shuffling) -> Tally {
   require first.size > 0 and second.size > 0
 
+  // What's dealt is one profile for each bee of the two treatments.
+  claim before Split<Profile>.new(a, b) {
+    (identical(a, first.map(profile)) and identical(b, second.map(profile)))
+      or (identical(a, second.map(profile)) and identical(b, first.map(profile)))
+  }
+
   if first.size > second.size { return shuffle_test(second, first, shuffling) }
 
   var split = Split(first.map(profile), second.map(profile))

@@ -32,15 +32,19 @@ pub fn Split.count_up_to(self, limit: Int) -> Int? {
 // Tries every first group once, and returns how many pass the test. It recurses once for each bee
 // of the first group, so that should be the smaller one.
 pub fn Split.count_where(edit self, passes: fn(Split<T>) -> Bool) -> Int {
+  // Every split that's tried on the way is a deal of the same bees, and not just the last one.
+  claim before judge<T>(dealt, _) { dealt.is_deal_of(old self) }
+
   @count_from(0, 0, passes)
 }
 
 // The first `filled` places are settled, and the others take bees from `start` on.
 fn Split.count_from(edit self, filled: Int, start: Int, passes: fn(Split<T>) -> Bool) -> Int {
   claim is_permutation(@bees, old @bees) and @first_size == old @first_size
+  claim before judge<T>(dealt, _) { dealt.is_deal_of(old self) }
 
   if filled == @first_size {
-    return if passes(self) { 1 } else { 0 }
+    return if judge(self, passes) { 1 } else { 0 }
   }
 
   var count = 0
@@ -51,4 +55,11 @@ fn Split.count_from(edit self, filled: Int, start: Int, passes: fn(Split<T>) -> 
   }
 
   count
+}
+
+// A claim can't name a callback's calls, so they all go through here.
+fn judge<T>(dealt: Split<T>, passes: fn(Split<T>) -> Bool) -> Bool { passes(dealt) }
+
+spec fn Split.is_deal_of(self, other: Split<T>) -> Bool {
+  is_permutation(@bees, other.bees) and @first_size == other.first_size
 }
