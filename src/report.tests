@@ -47,6 +47,12 @@ test "an arc that can't be determined is said to be so" {
   expect verdict(preference, 0.001).ends_with("\n99.9% confidence arc: too wide to determine.\n")
 }
 
+test "an arc is labeled with its own confidence" {
+  (alpha, label) = each((0.01, "99%"), (0.05, "95%"), (0.1, "90%"), (0.7, "30%"))
+  expect verdict(Preference { model: :single_direction, mean: 0, arc: none }, alpha)
+    .contains("\n{label} confidence arc")
+}
+
 test "no heading is reported without a significant preference" {
   text = section([10, 50, 100, 220])
   expect text.contains("No significant preference.\n")
@@ -80,4 +86,16 @@ test "it says so if there are too few shuffles to find anything" {
   expect write(two_treatments("green"), 0.05, Shuffling { count: 18, seed: 1 }).contains("Raise")
   expect not write(two_treatments("green"), 0.05, Shuffling { count: 19, seed: 1 })
     .contains("Raise")
+}
+
+test "more pairs need more shuffles, and the report says so just when it's true" {
+  treatments = [0, 120, 240].map(mean => Treatment {
+    name: Name("t{mean}"),
+    bees: one_flight_each(List.filled_by(12, i => mean + i)),
+  })
+
+  too_few = write(treatments, 0.05, Shuffling { count: 58, seed: 1 })
+  enough = write(treatments, 0.05, Shuffling { count: 59, seed: 1 })
+  expect too_few.contains("Raise") and too_few.count("not significant") == 3
+  expect not enough.contains("Raise") and enough.count("0.0500  different") == 3
 }

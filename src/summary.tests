@@ -37,6 +37,13 @@ test "a line is still found when one of its ends is more popular" {
   expect verdict(bees) == (Model.two_ended, 90 * degree)
 }
 
+test "if both models are significant, the better fit wins, and not the lower p" {
+  bees = [80, 85, 90, 90, 95, 100].map(heading => bee([heading, heading, heading, heading + 180]))
+  found = summarize(bees, 0.05)
+  expect found.single_direction.p_value < found.two_ended.p_value < 0.05
+  expect verdict(bees) == (Model.two_ended, 90 * degree)
+}
+
 test "identical headings are a single direction, from four bees up" {
   expect verdict(one_flight_each([200, 200, 200])) is none
   expect verdict(one_flight_each([200, 200, 200, 200])) == (Model.single_direction, 200 * degree)
