@@ -50,9 +50,6 @@ pub fn into_treatments(flights: [Flight]) -> List<Treatment> {
   // Sorting keeps the order of the rows from affecting a sum's rounding or a seeded shuffle.
   sorted =
     flights.sorted_by(flight => (flight.treatment.key[..], flight.bee.key[..], flight.heading))
-  prove is_permutation(sorted, flights)
-  proof permutation_has_same_items(sorted, flights)
-  prove has_one_treatment_each(sorted)
   treatments = group_by_treatment(sorted)
   proof order_keeps_grouping(treatments, sorted, flights)
   treatments

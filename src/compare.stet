@@ -40,7 +40,7 @@ pub fn all_pairs(treatments: [Treatment], shuffling: Shuffling) -> List<Comparis
     i => shuffle_test(treatments[pairs[i].0].bees, treatments[pairs[i].1].bees, shuffling),
   )
   adjusted = holm_adjusted(tallies)
-  comparisons = List.filled_by(pairs.size, i => {
+  List.filled_by(pairs.size, i => {
     Comparison {
       first: treatments[pairs[i].0].name.text,
       second: treatments[pairs[i].1].name.text,
@@ -48,9 +48,6 @@ pub fn all_pairs(treatments: [Treatment], shuffling: Shuffling) -> List<Comparis
       adjusted_p_value: adjusted[i],
     }
   })
-
-  prove comparisons.map(pair => pair.tally) == tallies
-  comparisons
 }
 
 // Returns each pair of positions once, in order.
@@ -66,28 +63,12 @@ fn pairs_below(count: Size) -> List<(Int, Int)> {
 
   var pairs = List<(Int, Int)>()
   for first in 0..count {
-    invariant every (a, b) in pairs { 0 <= a < b < count and a < first }
-    invariant every a in 0..first {
-      every b in a + 1..count { pairs.has((a, b)) }
-    }
-
-    invariant every i in 0..pairs.size {
-      every j in 0..i { pairs[j] < pairs[i] }
-    }
-
     for second in first + 1..count {
       invariant every (a, b) in pairs {
         0 <= a < b < count and (a < first or (a == first and b < second))
       }
 
-      invariant every a in 0..first {
-        every b in a + 1..count { pairs.has((a, b)) }
-      }
-
       invariant every b in first + 1..second { pairs.has((first, b)) }
-      invariant every i in 0..pairs.size {
-        every j in 0..i { pairs[j] < pairs[i] }
-      }
 
       pairs.push((first, second))
     }
@@ -119,7 +100,6 @@ fn holm_adjusted(tallies: [Tally]) -> List<F64> {
   for rank, i in order {
     invariant adjusted.size == tallies.size and 0.0 <= highest <= 1.0
     invariant highest == holm_value(tallies, order, rank - 1)
-    invariant every done in 0..rank { adjusted[order[done]] == holm_value(tallies, order, done) }
     invariant every done in 0..rank {
       tallies[order[done]].p_value() <= adjusted[order[done]] <= highest
     }

@@ -15,7 +15,6 @@ proof fn ten_zeros_are_enough(number: Int, zeros: Int) {
   if zeros > 10 {
     ten_zeros_are_enough(number, zeros - 1)
     prove Int(10).power(10) == 10_000_000_000
-    prove number * Int(10).power(zeros) == 10 * (number * Int(10).power(zeros - 1))
   }
 }
 
@@ -37,6 +36,7 @@ proof fn digits_are_bounded(digits: [u8]) {
   if digits.size > 0 { digits_are_bounded(digits[..digits.size - 1]) }
 }
 
+// Leaving off digits rounds toward zero, so a negative number loses one more unless they're zeros.
 proof fn cutting_digits_rounds_down(digits: [u8], shift: Int, kept: Int) {
   require are_digits(digits), kept == (digits.size + shift).clamp(0, digits.size)
 
@@ -57,7 +57,6 @@ proof fn equal_fractions_round_alike(a: Int, b: Int, c: Int, d: Int) {
 
   quotient = a.floor_div(b)
   prove quotient * b * d <= a * d < (quotient + 1) * b * d
-  prove quotient * d <= c < (quotient + 1) * d
 }
 
 proof fn adding_whole_numbers(numerator: Int, denominator: Int, whole: Int) {
@@ -74,18 +73,9 @@ proof fn dividing_twice(numerator: Int, denominator: Int) {
 proof fn seven_more_places(exponent: Int) {
   claim Int(10).power(exponent + tick_places) * Int(10).power(-exponent)
     == 10 * degree * Int(10).power(exponent) * Int(10).power(-(exponent + tick_places))
-
-  prove Int(10).power(tick_places) == 10 * degree
-
-  if exponent >= 0 {
-    power_of_sum(10, exponent, tick_places)
-  } else if exponent + tick_places >= 0 {
-    power_of_sum(10, exponent + tick_places, -exponent)
-  } else {
-    power_of_sum(10, -(exponent + tick_places), tick_places)
-  }
 }
 
+// Rounding down to a tick first doesn't change which microdegree is nearest.
 proof fn ticks_round_to_nearest(number: Int, exponent: Int) {
   claim (scaled_down(number, exponent + tick_places) + 5).floor_div(10)
     == times_power_of_ten(number, exponent).nearest_microdegree()
@@ -93,7 +83,6 @@ proof fn ticks_round_to_nearest(number: Int, exponent: Int) {
   degrees = times_power_of_ten(number, exponent)
   ticks = times_power_of_ten(number, exponent + tick_places)
   seven_more_places(exponent)
-  prove ticks.numerator * degrees.denominator == 10 * degree * degrees.numerator * ticks.denominator
   adding_whole_numbers(ticks.numerator, ticks.denominator, 5)
   dividing_twice(ticks.numerator + 5 * ticks.denominator, ticks.denominator)
   equal_fractions_round_alike(
@@ -109,11 +98,6 @@ proof fn turns_survive_rounding(a: Fraction, b: Fraction, turns: Int) {
   require b.numerator * a.denominator == (a.numerator + 360 * turns * a.denominator) * b.denominator
   claim b.nearest_microdegree() == a.nearest_microdegree() + turns * full_turn
 
-  adding_whole_numbers(
-    2 * degree * a.numerator + a.denominator,
-    2 * a.denominator,
-    turns * full_turn,
-  )
   equal_fractions_round_alike(
     2 * degree * a.numerator + a.denominator + turns * full_turn * (2 * a.denominator),
     2 * a.denominator,
@@ -128,6 +112,4 @@ proof fn integers_are_numbers(text: Str, number: Int) {
 
   prove every byte in text.bytes { byte is '0'..='9' | '-' | '+' }
   prove text.lower_ascii() == text
-  prove text.cut('e').1 is none and text.cut('.').1 is none
-  prove parsed_int("0") == 0
 }

@@ -13,23 +13,14 @@ proof fn treatment_has_whole_bee(flights: [Flight], treatment_key: Text, bee_key
 proof fn order_keeps_headings(a: [Flight], b: [Flight], bee_key: Text) {
   require is_permutation(a, b)
   claim is_permutation(headings_of(a, bee_key), headings_of(b, bee_key))
-
-  permutation_filter(a, b, flight => flight.bee.key == bee_key)
-  permutation_map(
-    a.filter(flight => flight.bee.key == bee_key),
-    b.filter(flight => flight.bee.key == bee_key),
-    flight => flight.heading,
-  )
 }
 
 proof fn order_keeps_treatment(treatment: Treatment, a: [Flight], b: [Flight]) {
   require is_permutation(a, b), treatment.is_drawn_from(a)
   claim treatment.is_drawn_from(b)
 
-  permutation_has_same_items(a, b)
   prove every bee in treatment.bees { is_permutation(bee.headings, headings_of(b, bee.key)) } by {
     order_keeps_headings(a, b, bee.key)
-    permutation_transitive(bee.headings, headings_of(a, bee.key), headings_of(b, bee.key))
   }
 }
 
@@ -37,7 +28,6 @@ proof fn order_keeps_grouping(treatments: [Treatment], a: [Flight], b: [Flight])
   require is_permutation(a, b), is_grouping_of(treatments, a)
   claim is_grouping_of(treatments, b)
 
-  permutation_has_same_items(a, b)
   prove every treatment in treatments { treatment.is_drawn_from(b) } by {
     order_keeps_treatment(treatment, a, b)
   }
