@@ -50,38 +50,35 @@ pub fn into_treatments(flights: [Flight]) -> List<Treatment> {
   // Sorting keeps the order of the rows from affecting a sum's rounding or a seeded shuffle.
   sorted =
     flights.sorted_by(flight => (flight.treatment.key[..], flight.bee.key[..], flight.heading))
-  treatments = group_by_treatment(sorted)
-  proof order_keeps_grouping(treatments, sorted, flights)
-  treatments
-}
 
-fn group_by_treatment(flights: [Flight]) -> List<Treatment> {
-  proved require has_one_treatment_each(flights)
-  claim is_grouping_of(result, flights)
+  // This is the last use of `sorted`. Lending it to a helper took 80 MB more for a million flights.
+  spec in_order = sorted
+  prove has_one_treatment_each(in_order)
+  groups = sorted.group_by(flight => flight.treatment.key)
 
-  groups = flights.group_by(flight => flight.treatment.key)
   var treatments = List<Treatment>()
   for key, members in groups {
     invariant treatments.all_distinct(treatment => treatment.name.key)
     invariant every treatment in treatments { not _rest.has(treatment.name.key) }
-    invariant every treatment in treatments { treatment.is_drawn_from(flights) }
-    invariant every flight in flights {
+    invariant every treatment in treatments { treatment.is_drawn_from(in_order) }
+    invariant every flight in in_order {
       _rest.has(flight.treatment.key) or any treatment in treatments { treatment.holds(flight) }
     }
 
     treatment = Treatment { name: members[0].treatment, bees: into_bees(members) }
     prove treatment.name.key == key
     prove every bee in treatment.bees {
-      headings_of(members, bee.key) == headings_of(flights, bee.key)
+      headings_of(members, bee.key) == headings_of(in_order, bee.key)
     } by {
-      treatment_has_whole_bee(flights, key, bee.key)
+      treatment_has_whole_bee(in_order, key, bee.key)
     }
 
-    prove treatment.is_drawn_from(flights)
-    prove every flight in flights { flight.treatment.key != key or treatment.holds(flight) }
+    prove treatment.is_drawn_from(in_order)
+    prove every flight in in_order { flight.treatment.key != key or treatment.holds(flight) }
     treatments.push(treatment)
   }
 
+  proof order_keeps_grouping(treatments, in_order, flights)
   treatments
 }
 
