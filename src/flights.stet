@@ -38,6 +38,10 @@ pub fn Problem.message(self) -> Text {
 const columns: List<Text> = ["bee", "treatment", "pattern", "exit"]
 
 pub fn parse(input: [u8]) -> List<Flight> {
+  // The whole input is read, and its flights are passed on as they are.
+  claim before read_table(text) { text.bytes == input }
+  claim if succeeds { last read_rows(_) returned rows and result == rows }
+
   text = input.utf8() else fail Problem.not_utf8
   if text.is_blank() { fail Problem.no_flights }
 

@@ -58,7 +58,12 @@ pub fn summarize(bees: [Bee], alpha: Alpha) -> Summary {
   Summary { single_direction, two_ended, preference }
 }
 
-fn bee_vectors(bees: [Bee], model: Model) -> List<Vector> { bees.map(bee => model.bee_vector(bee)) }
+fn bee_vectors(bees: [Bee], model: Model) -> List<Vector> {
+  claim result.size == bees.size
+  claim every i, bee in bees { identical(result[i], model.bee_vector(bee)) }
+
+  bees.map(bee => model.bee_vector(bee))
+}
 
 // Either of two tests can find a preference, so each p-value is doubled (Bonferroni's correction).
 fn weigh(vectors: [Vector]) -> Evidence {
