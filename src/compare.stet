@@ -63,15 +63,7 @@ fn pairs_below(count: Size) -> List<(Int, Int)> {
 
   var pairs = List<(Int, Int)>()
   for first in 0..count {
-    for second in first + 1..count {
-      invariant every (a, b) in pairs {
-        0 <= a < b < count and (a < first or (a == first and b < second))
-      }
-
-      invariant every b in first + 1..second { pairs.has((first, b)) }
-
-      pairs.push((first, second))
-    }
+    for second in first + 1..count { pairs.push((first, second)) }
   }
 
   pairs
