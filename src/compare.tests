@@ -19,6 +19,11 @@ test "two bees are two bees, however often they fly" {
   expect tally == Tally { as_extreme: 2, tried: 2, is_exact: true }
 }
 
+test "a lone bee that flew once doesn't differ from bees that often fly as it did" {
+  others = List.filled_by(24, i => bee([i - 60, i, i + 60]))
+  expect shuffle_test([bee([each(-50, 10, 70)])], others, usual).p_value() == 1.0
+}
+
 test "rounding errors aren't a difference" {
   heading = each(0..360)
   once = List.filled(4, bee([heading]))
