@@ -146,6 +146,9 @@ fn shuffle_test(first: [Bee], second: [Bee], shuffling: Shuffling) -> Tally {
       or (identical(a, second.map(profile)) and identical(b, first.map(profile)))
   }
 
+  // No number of flights makes one bee a sample.
+  claim if first.size == 1 or second.size == 1 { result.as_extreme == result.tried }
+
   if first.size > second.size { return shuffle_test(second, first, shuffling) }
 
   var split = Split(first.map(profile), second.map(profile))

@@ -163,6 +163,12 @@ test "a small treatment whose bees flew less rarely seems to differ" {
   expect share_that_differ(few, Colony { ..few, bees: 24, flights: 10 }) < 0.071
 }
 
+test "a lone bee rarely seems to differ, however much more or less it flew than the others" {
+  set_time_limit(120s)
+  lone = Colony { bees: 1, flights: each(1, 3, 10), between_bees: 10.0, within_bee: 60.0 }
+  expect share_that_differ(lone, Colony { ..lone, bees: 24, flights: each(1, 10) }) < 0.071
+}
+
 test "a change of concentration alone is found" {
   set_time_limit(120s)
   tight = Colony { bees: 12, flights: 5, between_bees: 10.0, within_bee: 15.0 }
