@@ -34,7 +34,8 @@
 - Treatments are listed in order of name. The order of the rows changes no number.
 - A p that equals the level is significant. It's judged before it's rounded for printing, so a
   printed 0.0500 may be on either side of the level 0.05.
-- A lone bee has p = 1, so it never shows a preference. At the level 0.05 it takes four bees.
+- A lone bee has p = 1, so it never shows a preference, and never differs from another treatment.
+  At the level 0.05, a preference takes four bees.
 - If a model's mean length is within a billionth of 1, its concentration and log-likelihood are
   shown as "infinite". If both models' are, the single direction is chosen.
 - If a significant preference's arc can't exclude the directions at right angles to the mean (45°

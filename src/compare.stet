@@ -151,6 +151,12 @@ fn shuffle_test(first: [Bee], second: [Bee], shuffling: Shuffling) -> Tally {
 
   if first.size > second.size { return shuffle_test(second, first, shuffling) }
 
+  // A lone bee can't show how much its treatment's bees vary, so no split stands out from another.
+  if first.size == 1 {
+    splits = second.size + 1
+    return Tally { as_extreme: splits, tried: splits, is_exact: true }
+  }
+
   var split = Split(first.map(profile), second.map(profile))
 
   // A split that ties with the real one has to count, though its sums were rounded differently.
@@ -203,7 +209,8 @@ fn mean_profile(group: [Profile]) -> Profile {
 }
 
 fn variance_of_mean(group: [Profile], mean: Profile) -> F64 {
-  if group.size == 1 { return 0.0 }
+  require group.size >= 2
+
   math.sum_of(group, bee => squared_distance(bee, mean)) / (F64(group.size) * F64(group.size - 1))
 }
 
