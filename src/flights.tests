@@ -19,6 +19,17 @@ test "a table is read however a spreadsheet saved it" {
     == [Flight { bee: Name("B1"), treatment: Name("UV"), heading: 30 * angle.degree, line: 2 }]
 }
 
+test "other columns are ignored, whatever their names" {
+  names = each("note,note", "Temp,temp", " , ", "note,a;b;c;d;e;f;g")
+  expect refusal("bee,treatment,pattern,exit,{names}\na,uv,0,1,x,1;2;3;4;5;6;7\n") == "accepted"
+}
+
+test "a blank row is passed over, however many cells it has, and above the header too" {
+  blank = each("  \n", ",,\n", ",,,\n", ",,,,,,\n")
+  expect refusal(header + "a,uv,0,1\n" + blank) == "accepted"
+  expect refusal(blank + header + "a,uv,0,1\n") == "accepted"
+}
+
 test "a row that can't be read is named" {
   expect refusal(header + "a,uv,0,1\n\n,uv,0,1\n") == "line 4: bee is empty"
   expect refusal(header + "a, ,0,1\n") == "line 2: treatment is empty"
