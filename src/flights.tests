@@ -61,19 +61,33 @@ test "damaged input doesn't crash or hang the reader" (position: u16, new_byte: 
   )
 }
 
+fn blank_rows(edit rng: random.Rng, separator: Str, ending: Str) -> Text {
+  var text = ""
+  while rng.chance(0.2) {
+    text.add(List.filled_by(rng.between(1, 9), _ => " ".repeat(rng.below(2))).join(separator))
+    text.add(ending)
+  }
+
+  text
+}
+
 // A table with its columns in any order, and with blank rows and notes of two lines in it, so that
-// a row's line can't be told from its position. If `bad_flight` is given, its exit is a word.
+// a row's line can't be told from its position. Its other columns may share a name, or be full of
+// another separator. If `bad_flight` is given, its exit is a word.
 fn untidy_table(seed: u32, count: Int, bad_flight: Int?) -> (Text, List<Flight>) {
   var rng = random.new(seed)
-  var order: List<Int> = [0, 1, 2, 3, 4]
-  rng.shuffle(edit order)
-  separator = [",", ";", "\t"][rng.below(3)]
+  separator = [",", ";", "\t", "|"][rng.below(4)]
   ending = ["\n", "\r\n"][rng.below(2)]
-  names = ["Bee", "TREATMENT", "pattern", " exit", "note"]
+  list = (if separator == "," { "x;" } else { "x," }).repeat(9)
+  var names: List<Text> = ["Bee", "TREATMENT", "pattern", " exit"]
+  for _ in 0..rng.below(4) { names.push(["note", "Note", "", " ", list][rng.below(5)]) }
+  var order = List.filled_by(names.size, i => i)
+  rng.shuffle(edit order)
 
-  var text = order.map(i => names[i]).join(separator) + ending, flights = List<Flight>()
+  var text = blank_rows(edit rng, separator, ending), flights = List<Flight>()
+  text.add(order.map(i => names[i]).join(separator) + ending)
   for number in 0..count {
-    if rng.chance(0.2) { text.add(separator.repeat(4 * rng.below(2)) + ending) }
+    text.add(blank_rows(edit rng, separator, ending))
 
     // With so few values, many rows are the same, and each still has to count.
     bee = "b{rng.below(2)}"
@@ -87,17 +101,20 @@ fn untidy_table(seed: u32, count: Int, bad_flight: Int?) -> (Text, List<Flight>)
       line: text.count("\n") + 1,
     })
 
-    cells: List<Text> = [
+    var cells: List<Text> = [
       bee,
       " {treatment} ",
       "{pattern}",
       if bad_flight == number { "lost" } else { "{exit}" },
-      ["", "#", "\"slow;\n tired, wet\""][rng.below(3)],
     ]
+    for _ in 4..names.size {
+      cells.push(["", "#", "\"slow;\n tired, wet\"", list][rng.below(4)])
+    }
+
     text.add(order.map(i => cells[i]).join(separator) + ending)
   }
 
-  (text, flights)
+  (text + blank_rows(edit rng, separator, ending), flights)
 }
 
 type FlightCount = Int where 1 <= it <= 40
