@@ -30,7 +30,9 @@
 - Angles are rounded to the nearest millionth of a degree as they're read, and a half rounds up.
 - Names of bees, treatments and columns ignore case and the spaces around them. A treatment that's
   spelled in several ways is shown in one of them.
-- A row whose cells are all empty isn't a flight, and is passed over.
+- A row whose cells are all blank is passed over, whatever its length, even above the header. Any
+  other row has to have as many cells as the header.
+- The header has to name each of the four columns just once. Other columns may share a name.
 - Treatments are listed in order of name. The order of the rows changes no number.
 - A p that equals the level is significant. It's judged before it's rounded for printing, so a
   printed 0.0500 may be on either side of the level 0.05.

@@ -36,54 +36,69 @@ pub fn Problem.message(self) -> Text {
 }
 
 const columns: List<Text> = ["bee", "treatment", "pattern", "exit"]
+const separators: List<csv.Separator> = [',', ';', '\t', '|']
 
 pub fn parse(input: [u8]) -> List<Flight> {
   // The whole input is read, and its flights are passed on as they are.
   claim before read_table(text) { text.bytes == input }
-  claim if succeeds { last read_rows(_) returned rows and result == rows }
+  claim if succeeds { last read_rows(_, _) returned rows and result == rows }
 
   text = input.utf8() else fail Problem.not_utf8
-  if text.is_blank() { fail Problem.no_flights }
-
   flights = read_table(text) catch csv.ParseError(reason) { fail Problem.not_csv(reason) }
   if flights.is_empty() { fail Problem.no_flights }
   flights
 }
 
 fn read_table(text: Str) -> List<Flight> {
-  // No row is lost between the header and the first flight.
-  spec lines = csv.table_of(text.trim_prefix("\u{feff}"), csv.guess_separator(text))
-  claim if succeeds {
-    result.size == lines[min(1, lines.size)..].count(row => not is_blank_row(row))
-  }
+  // The header is the only row with something in it that doesn't become a flight.
+  spec lines = csv.table_of(text.trim_prefix("\u{feff}"), separator_of(text))
+  claim if succeeds { result.size == lines.count(row => not is_blank_row(row)) - 1 }
 
-  var reader = csv.named_reader(text, csv.guess_separator(text))
-  reader.rename_columns(name => unicode.name_key(name))
+  var reader = csv.reader(text, separator_of(text))
+  if not next_row(edit reader) { fail Problem.no_flights }
+
+  names = column_names(reader.row)
   for column in columns {
-    if not reader.names.has(column) { fail Problem.missing_column(column) }
+    if not names.has(column) { fail Problem.missing_column(column) }
+    if names.count(name => name == column) > 1 {
+      fail csv.ParseError { line: reader.line, kind: :duplicate_column }
+    }
   }
 
-  read_rows(edit reader)
+  read_rows(edit reader, names)
 }
 
-fn read_rows(edit reader: csv.Reader) -> List<Flight> {
+fn column_names(header: [Text]) -> List<Text> { header.map(name => unicode.name_key(name)) }
+
+// Returns the separator that finds the most of the four columns in the header, so that what's in
+// the other columns has no say.
+fn separator_of(text: Str) -> csv.Separator {
+  best = separators.max_by(separator => {
+    var reader = csv.reader(text, separator)
+    has_header = next_row(edit reader) catch csv.ParseError(_) { false }
+    if has_header { column_names(reader.row).count(name => columns.has(name)) } else { 0 }
+  })
+
+  best else panic("there are separators")
+}
+
+// Goes to the next row that isn't blank. Spreadsheets save an empty row as a line of separators.
+fn next_row(edit reader: csv.Reader) -> Bool {
   proved require not reader.is_exact()
 
-  // Each row becomes one flight, with that row's names and angles, or else the run stops.
   spec rows = rows_left(old reader)
-  claim if succeeds {
-    result.size == rows.size
-      and every i in 0..rows.size { result[i].is_read_from(rows[i], (old reader).names) }
+  claim not reader.is_exact()
+  claim if succeeds and result {
+    rows == [reader.row.map(cell => cell.bytes)] + rows_left(reader)
   }
 
-  var flights = List<Flight>()
+  claim if succeeds and not result { rows.is_empty() }
+
   loop {
-    invariant not reader.is_exact() and reader.names == (old reader).names
-    invariant flights.size <= rows.size and rows[flights.size..] == rows_left(reader)
-    invariant every i in 0..flights.size { flights[i].is_read_from(rows[i], reader.names) }
+    invariant not reader.is_exact() and rows == rows_left(reader)
 
     spec before = reader
-    if not reader.next() { return flights }
+    if not reader.next() { return false }
     spec row = reader.row.map(cell => cell.bytes)
     prove csv.table_of(before.remaining(), before.separator_byte())
       == [row] + csv.table_of(reader.remaining(), reader.separator_byte())
@@ -91,18 +106,44 @@ fn read_rows(edit reader: csv.Reader) -> List<Flight> {
     prove rows_left(before)
       == if is_blank_row(row) { rows_left(reader) } else { [row] + rows_left(reader) }
 
-    // Spreadsheets save an empty row as a line of separators.
-    if reader.row.all(cell => cell.is_blank()) { continue }
-    prove rows[flights.size] == row
-    flights.push(read_flight(reader))
+    if not reader.row.all(cell => cell.is_blank()) { return true }
   }
 }
 
-fn read_flight(reader: csv.Reader) -> Flight {
-  spec row = reader.row.map(cell => cell.bytes)
-  claim succeeds == is_readable(row, reader.names)
+fn read_rows(edit reader: csv.Reader, names: [Text]) -> List<Flight> {
+  proved require not reader.is_exact()
+
+  // Each row becomes one flight, with that row's names and angles, or else the run stops.
+  spec rows = rows_left(old reader)
   claim if succeeds {
-    result.is_read_from(row, reader.names) and result.line == reader.line
+    result.size == rows.size and every i in 0..rows.size {
+      rows[i].size == names.size and result[i].is_read_from(rows[i], names)
+    }
+  }
+
+  var flights = List<Flight>()
+  loop {
+    invariant not reader.is_exact()
+    invariant flights.size <= rows.size and rows[flights.size..] == rows_left(reader)
+    invariant every i in 0..flights.size {
+      rows[i].size == names.size and flights[i].is_read_from(rows[i], names)
+    }
+
+    if not next_row(edit reader) { return flights }
+    prove rows[flights.size] == reader.row.map(cell => cell.bytes)
+    if reader.row.size != names.size {
+      fail csv.ParseError { line: reader.line, kind: :wrong_cell_count }
+    }
+
+    flights.push(read_flight(reader, names))
+  }
+}
+
+fn read_flight(reader: csv.Reader, names: [Text]) -> Flight {
+  spec row = reader.row.map(cell => cell.bytes)
+  claim succeeds == is_readable(row, names)
+  claim if succeeds {
+    result.is_read_from(row, names) and result.line == reader.line
   }
 
   claim if succeeds {
@@ -114,24 +155,25 @@ fn read_flight(reader: csv.Reader) -> Flight {
   }
 
   Flight {
-    bee: Name(read_cell(reader, "bee")),
-    treatment: Name(read_cell(reader, "treatment")),
+    bee: Name(read_cell(reader, names, "bee")),
+    treatment: Name(read_cell(reader, names, "treatment")),
     heading: angle.heading(
-      exit: read_angle(reader, "exit"),
-      pattern: read_angle(reader, "pattern"),
+      exit: read_angle(reader, names, "exit"),
+      pattern: read_angle(reader, names, "pattern"),
     ),
     line: reader.line,
   }
 }
 
-fn read_cell(reader: csv.Reader, column: Str) -> Text {
-  cell = unicode.trim(reader.get(column) else panic("the header has every column"))
+fn read_cell(reader: csv.Reader, names: [Text], column: Str) -> Text {
+  position = names.find_where(name => name == column) else panic("the header has every column")
+  cell = unicode.trim(reader.row[position])
   if cell.is_empty() { fail Problem.empty_cell(reader.line, column) }
   cell
 }
 
-fn read_angle(reader: csv.Reader, column: Str) -> Angle {
-  cell = read_cell(reader, column)
+fn read_angle(reader: csv.Reader, names: [Text], column: Str) -> Angle {
+  cell = read_cell(reader, names, column)
   angle.parse(cell) else fail Problem.not_an_angle(reader.line, column, cell)
 }
 
