@@ -42,6 +42,12 @@ test "a row that can't be read is named" {
   })
 }
 
+test "two ditto marks don't swallow the flights between them" {
+  rows = "a,uv,0,1,windy\nb,uv,0,2,\"\nc,uv,0,3,\nd,uv,0,4,\"\ne,uv,0,5,\n"
+  expect refusal("bee,treatment,pattern,exit,note\n" + rows)
+    == `line 3: a quote (") joins the rows from here into one. Remove it, or write it as """"`
+}
+
 test "a file that isn't a table of flights is refused" {
   expect refusal(each("", "\n", header)) == "the file has no flights"
   expect refusal("bee,treatment,exit\na,uv,1\n") == "the header has no column named pattern"
