@@ -136,3 +136,26 @@ test "a bad row is named by its line, wherever it is" (seed: u32, count: FlightC
   expect refusal(text)
     == "line {flights[bad_flight].line}: exit should be a number of degrees, but is \"lost\""
 }
+
+test "wherever quotes stray into a table, it's refused or keeps all of its flights" (seed: u32) {
+  var rng = random.new(seed)
+  separator = [",", ";", "\t", "|"][rng.below(4)]
+  var order: List<Int> = [0, 1, 2, 3, 4]
+  rng.shuffle(edit order)
+  count = rng.between(2, 6)
+  var rows: List<List<Text>> = [["bee", "treatment", "pattern", "exit", "note"]]
+  for bee in 0..count { rows.push(["b{bee}", "uv", "0", "{bee}", "calm"]) }
+
+  // One quote opens a cell and a later one closes one, most often in the same column.
+  opening = rng.between(0, count - 1)
+  column = rng.below(5)
+  edit opened = rows[opening][column]
+  opened = "\"" + if rng.chance(0.5) { opened } else { "" }
+  edit closed =
+    rows[rng.between(opening + 1, count)][if rng.chance(0.8) { column } else { rng.below(5) }]
+  closed = (if rng.chance(0.5) { closed } else { "" }) + "\""
+
+  text = rows.map(row => order.map(i => row[i]).join(separator)).join(["\n", "\r\n"][rng.below(2)])
+  flights = parse(text) catch _ { return }
+  expect flights.size == count
+}
