@@ -32,6 +32,8 @@
   spelled in several ways is shown in one of them.
 - A row whose cells are all blank is passed over, whatever its length, even above the header. Any
   other row has to have as many cells as the header.
+- A quoted cell may have several lines. But if that hides a line that looks like another flight, with
+  the header's number of cells and a number for an angle, the table is refused. Ditto marks do that.
 - The header has to name each of the four columns just once. Other columns may share a name.
 - Treatments are listed in order of name. The order of the rows changes no number.
 - A p that equals the level is significant. It's judged before it's rounded for printing, so a

@@ -21,6 +21,7 @@ pub type Problem =
   | missing_column(Text)
   | empty_cell(line: Int, column: Text)
   | not_an_angle(line: Int, column: Text, cell: Text)
+  | joined_rows(line: Int)
   | no_flights
 
 pub fn Problem.message(self) -> Text {
@@ -31,6 +32,8 @@ pub fn Problem.message(self) -> Text {
     :empty_cell(line, column) => "line {line}: {column} is empty"
     :not_an_angle(line, column, cell) =>
       "line {line}: {column} should be a number of degrees, but is \"{cell}\""
+    :joined_rows(line) => "line {line}: "
+      + `a quote (") joins the rows from here into one. Remove it, or write it as """"`
     :no_flights => "the file has no flights"
   }
 }
@@ -41,7 +44,7 @@ const separators: List<csv.Separator> = [',', ';', '\t', '|']
 pub fn parse(input: [u8]) -> List<Flight> {
   // The whole input is read, and its flights are passed on as they are.
   claim before read_table(text) { text.bytes == input }
-  claim if succeeds { last read_rows(_, _) returned rows and result == rows }
+  claim if succeeds { last read_rows(_, _, _) returned rows and result == rows }
 
   text = input.utf8() else fail Problem.not_utf8
   flights = read_table(text) catch csv.ParseError(reason) { fail Problem.not_csv(reason) }
@@ -54,7 +57,8 @@ fn read_table(text: Str) -> List<Flight> {
   spec lines = csv.table_of(text.trim_prefix("\u{feff}"), separator_of(text))
   claim if succeeds { result.size == lines.count(row => not is_blank_row(row)) - 1 }
 
-  var reader = csv.reader(text, separator_of(text))
+  separator = separator_of(text)
+  var reader = csv.reader(text, separator)
   if not next_row(edit reader) { fail Problem.no_flights }
 
   names = column_names(reader.row)
@@ -65,7 +69,8 @@ fn read_table(text: Str) -> List<Flight> {
     }
   }
 
-  read_rows(edit reader, names)
+  if flights_on_lines(reader.row, names, separator) > 0 { fail Problem.joined_rows(reader.line) }
+  read_rows(edit reader, names, separator)
 }
 
 fn column_names(header: [Text]) -> List<Text> { header.map(name => unicode.name_key(name)) }
@@ -110,7 +115,7 @@ fn next_row(edit reader: csv.Reader) -> Bool {
   }
 }
 
-fn read_rows(edit reader: csv.Reader, names: [Text]) -> List<Flight> {
+fn read_rows(edit reader: csv.Reader, names: [Text], separator: csv.Separator) -> List<Flight> {
   proved require not reader.is_exact()
 
   // Each row becomes one flight, with that row's names and angles, or else the run stops.
@@ -135,8 +140,26 @@ fn read_rows(edit reader: csv.Reader, names: [Text]) -> List<Flight> {
       fail csv.ParseError { line: reader.line, kind: :wrong_cell_count }
     }
 
+    if flights_on_lines(reader.row, names, separator) > 1 { fail Problem.joined_rows(reader.line) }
     flights.push(read_flight(reader, names))
   }
+}
+
+// To CSV, two stray quotes, such as ditto marks, make one cell of all the rows between them. If a
+// row has several lines, this counts those that would pass for flights without its quotes.
+fn flights_on_lines(row: [Text], names: [Text], separator: csv.Separator) -> Int {
+  if not row.any(cell => cell.has('\n')) { return 0 }
+
+  row.join("{Char(separator)}").lines().count(line => {
+    cells = line.split(separator).list()
+    cells.size == names.size and ["pattern", "exit"].any(column => {
+      angle.parse(unicode.trim(cells[position_of(column, names)])) is not none
+    })
+  })
+}
+
+fn position_of(column: Str, names: [Text]) -> Int {
+  names.find_where(name => name == column) else panic("the header has every column")
 }
 
 fn read_flight(reader: csv.Reader, names: [Text]) -> Flight {
@@ -166,8 +189,7 @@ fn read_flight(reader: csv.Reader, names: [Text]) -> Flight {
 }
 
 fn read_cell(reader: csv.Reader, names: [Text], column: Str) -> Text {
-  position = names.find_where(name => name == column) else panic("the header has every column")
-  cell = unicode.trim(reader.row[position])
+  cell = unicode.trim(reader.row[position_of(column, names)])
   if cell.is_empty() { fail Problem.empty_cell(reader.line, column) }
   cell
 }

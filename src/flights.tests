@@ -48,6 +48,12 @@ test "two ditto marks don't swallow the flights between them" {
     == `line 3: a quote (") joins the rows from here into one. Remove it, or write it as """"`
 }
 
+test "a note of several lines may be full of commas and numbers" {
+  note = "\"wind, sun, cloud, rain, fog\nstops at 1, 2, 3, 4\nwet, slow, cold, old, lost\""
+  expect refusal("bee,treatment,pattern,exit,note\na,uv,0,1,{note}\n") == "accepted"
+  expect refusal("note,bee,treatment,pattern,exit\n{note},a,uv,0,1\n") == "accepted"
+}
+
 test "a file that isn't a table of flights is refused" {
   expect refusal(each("", "\n", header)) == "the file has no flights"
   expect refusal("bee,treatment,exit\na,uv,1\n") == "the header has no column named pattern"
@@ -156,6 +162,5 @@ test "wherever quotes stray into a table, it's refused or keeps all of its fligh
   closed = (if rng.chance(0.5) { closed } else { "" }) + "\""
 
   text = rows.map(row => order.map(i => row[i]).join(separator)).join(["\n", "\r\n"][rng.below(2)])
-  flights = parse(text) catch _ { return }
-  expect flights.size == count
+  expect refusal(text) != "accepted" or parse(text).size == count
 }
