@@ -88,6 +88,11 @@ test "it says so if there are too few shuffles to find anything" {
     .contains("Raise")
 }
 
+test "it doesn't ask for more shuffles when every split has been tried" {
+  text = write(two_treatments("green"), 0.00001, usual)
+  expect text.contains("all 70") and not text.contains("Raise")
+}
+
 test "more pairs need more shuffles, and the report says so just when it's true" {
   treatments = [0, 120, 240].map(mean => Treatment {
     name: Name("t{mean}"),
