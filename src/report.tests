@@ -1,3 +1,4 @@
+import random
 import ./flights { Name }
 import ./samples { one_flight_each }
 
@@ -103,4 +104,21 @@ test "more pairs need more shuffles, and the report says so just when it's true"
   enough = write(treatments, 0.05, Shuffling { count: 59, seed: 1 })
   expect too_few.contains("Raise") and too_few.count("not significant") == 3
   expect not enough.contains("Raise") and enough.count("0.0500  different") == 3
+}
+
+test "when more shuffles are asked for, nothing was significant and more splits are left to try" (
+  seed: u32,
+) {
+  var rng = random.new(seed)
+  treatments = List.filled_by(rng.between(2, 4), t => Treatment {
+    name: Name("t{t}"),
+    bees: one_flight_each(List.filled_by(rng.between(1, 5), _ => 90 * t + rng.below(40))),
+  })
+
+  few = Shuffling { count: rng.between(1, 300), seed: 1 }
+  text = write(treatments, [0.001, 0.01, 0.05][rng.below(3)], few)
+  if text.contains("Raise") {
+    expect not text.contains("different")
+    expect compare.all_pairs(treatments, usual) != compare.all_pairs(treatments, few)
+  }
 }
