@@ -46,4 +46,5 @@
   from it, for a line), the mean is given and the arc is "too wide to determine".
 - A rose has twelve sectors, centered on 0°, 30° and so on. A heading on a border goes to the
   sector that follows it. Each rose is scaled to its own largest petal.
-- If there are too few shuffles for any pair of treatments to be significant, the report says so.
+- If there are too few shuffles for any pair of treatments to be significant, the report says so,
+  unless every split has been tried already.

@@ -129,7 +129,7 @@ fn comparison_section(comparisons: [Comparison], alpha: Alpha, shuffling: Shuffl
 
   var body = unicode.format_table(rows, [:left, :right, :right, :right])
   lowest_possible = F64(comparisons.size) / (F64(shuffling.count) + 1.0)
-  if lowest_possible > alpha {
+  if lowest_possible > alpha and comparisons.any(pair => not pair.tally.is_exact) {
     body.add("With so few shuffles, no pair could be significant. Raise --shuffles.\n")
   }
 
