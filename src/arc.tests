@@ -18,6 +18,12 @@ test "the critical values match a table of Student's t" {
   expect critical_t(freedom, alpha).is_near(expected, 0.0005)
 }
 
+// These come from a separate program, which integrated the density.
+test "the critical values are right at levels that are too small to subtract from 1" {
+  (freedom, alpha, expected) = each((2000, 1e-15, 8.0930), (199, 1e-20, 10.4737))
+  expect critical_t(freedom, alpha).is_near(expected, 0.0005)
+}
+
 // The plain version: Student's t for the components at right angles to a direction.
 fn t_across(bee_vectors: [Vector], radians: F64) -> F64 {
   n = F64(bee_vectors.size)

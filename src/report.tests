@@ -54,6 +54,11 @@ test "an arc is labeled with its own confidence" {
     .contains("\n{label} confidence arc")
 }
 
+test "no arc is labeled as certain" {
+  expect verdict(Preference { model: :single_direction, mean: 0, arc: none }, 1e-20)
+    .contains("\n1 − 1e-20 confidence arc")
+}
+
 test "no heading is reported without a significant preference" {
   text = section([10, 50, 100, 220])
   expect text.contains("No significant preference.\n")
