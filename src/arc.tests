@@ -24,6 +24,23 @@ test "the critical values are right at levels that are too small to subtract fro
   expect critical_t(freedom, alpha).is_near(expected, 0.0005)
 }
 
+// The plain version: in terms of atan(t / √freedom), Student's density is a power of the cosine.
+fn area_beyond(theta: F64, freedom: Int) -> F64 {
+  step = (pi / 2.0 - theta) / 20_000.0
+  heights = List.filled_by(20_000, i => (theta + (F64(i) + 0.5) * step).cos().powi(freedom - 1))
+  step * math.sum(heights)
+}
+
+test "at any level, the chance of a t beyond the critical value is that level" (seed: u32) {
+  var rng = random.new(seed)
+  freedom = rng.between(1, [10, 100, 3000][rng.below(3)])
+
+  // With up to a hundred bees, no preference is significant at a level below this range.
+  alpha = F64(10.0).pow(-rng.float() * F64(min(freedom + 1, 100)))
+  chance = area_beyond(critical_angle(freedom, alpha), freedom) / area_beyond(0.0, freedom)
+  expect (chance / alpha).is_near(1.0, 0.001)
+}
+
 // The plain version: Student's t for the components at right angles to a direction.
 fn t_across(bee_vectors: [Vector], radians: F64) -> F64 {
   n = F64(bee_vectors.size)
