@@ -38,22 +38,37 @@ fn critical_angle(freedom: Int, alpha: F64) -> F64 {
   var low = 0.0, high = pi / 2.0
   for _ in 0..60 {
     middle = (low + high) / 2.0
-    if central_probability(freedom, middle) < 1.0 - alpha { low = middle } else { high = middle }
+    if tail_probability(freedom, middle) > alpha { low = middle } else { high = middle }
   }
 
   high
 }
 
-// Returns the chance that |t| ≤ √freedom × tan(theta), by 26.7.3 and 26.7.4 in Abramowitz and
-// Stegun.
-fn central_probability(freedom: Int, theta: F64) -> F64 {
+// Returns the chance that |t| > √freedom × tan(theta), by 26.7.3 and 26.7.4 in Abramowitz and
+// Stegun. Their series stops at the chance of a smaller |t|, and would add up to 1 if it went on.
+fn tail_probability(freedom: Int, theta: F64) -> F64 {
   is_odd = freedom % 2 == 1
+  scale = theta.sin() * if is_odd { 2.0 / pi } else { 1.0 }
   cosine = theta.cos()
-  var term = if is_odd { cosine } else { 1.0 }, total = 0.0
+  var term = scale * if is_odd { cosine } else { 1.0 }
+  var central = if is_odd { theta * 2.0 / pi } else { 0.0 }
   for power in freedom % 2..freedom - 1 by 2 {
-    total += term
-    term *= cosine * cosine * F64(power + 1) / F64(power + 2)
+    central += term
+    term *= term_ratio(power, cosine)
   }
 
-  if is_odd { (theta + theta.sin() * total) * 2.0 / pi } else { theta.sin() * total }
+  if central < 0.999 { return 1.0 - central }
+
+  // Subtracting would lose a small tail in rounding, so add up the rest of the series instead. Each
+  // term is at most cos² times the last, so after this many they've shrunk by e⁴⁰.
+  count = (40.0 / theta.sin().powi(2)).to_int() else panic("theta is far from 0")
+  var tail = 0.0
+  for step in 0..count {
+    tail += term
+    term *= term_ratio(freedom + 2 * step, cosine)
+  }
+
+  tail
 }
+
+fn term_ratio(power: Int, cosine: F64) -> F64 { cosine * cosine * F64(power + 1) / F64(power + 2) }

@@ -82,8 +82,12 @@ fn verdict(preference: Preference?, alpha: Alpha) -> Text {
   }
 
   means = mean_headings(found).map(mean => degrees(mean)).join(" and ")
+  "{label}: {means}.\n{confidence(alpha)} confidence arc: {confidence_arcs(found)}.\n"
+}
+
+fn confidence(alpha: Alpha) -> Text {
   percent = (100.0 * (1.0 - alpha)).round_to(12)
-  "{label}: {means}.\n{percent}% confidence arc: {confidence_arcs(found)}.\n"
+  if percent < 100.0 { "{percent}%" } else { "1 − {alpha}" }
 }
 
 fn confidence_arcs(preference: Preference) -> Text {
