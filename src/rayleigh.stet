@@ -5,6 +5,8 @@ import ./vector { Vector }
 // The resultant is scaled by the bees' own lengths. Without that, bees that each wander but agree
 // on average would look like weak evidence. If each bee flew once, this is the textbook test.
 pub fn p_value(bee_vectors: [Vector]) -> F64 {
+  claim if bee_vectors.size < 2 { result == 1.0 }
+
   n = F64(bee_vectors.size)
   mean_square = math.sum_of(bee_vectors, bee => bee.squared_length()) / n
 

@@ -50,6 +50,9 @@ pub fn summarize(bees: [Bee], alpha: Alpha) -> Summary {
 
   // No number of flights makes one bee a sample.
   claim if bees.size == 1 { result.preference is none }
+  claim if bees.size == 1 {
+    result.single_direction.p_value == 1.0 and result.two_ended.p_value == 1.0
+  }
 
   single_direction = weigh(bee_vectors(bees, :single_direction))
   two_ended = weigh(bee_vectors(bees, :two_ended))
@@ -67,6 +70,8 @@ fn bee_vectors(bees: [Bee], model: Model) -> List<Vector> {
 
 // Either of two tests can find a preference, so each p-value is doubled (Bonferroni's correction).
 fn weigh(vectors: [Vector]) -> Evidence {
+  claim if vectors.size < 2 { result.p_value == 1.0 }
+
   Evidence { fit: von_mises.fit(vectors), p_value: min(2.0 * rayleigh.p_value(vectors), 1.0) }
 }
 
