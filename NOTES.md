@@ -1,6 +1,10 @@
 # Notes
 
 ## Open questions about the spec
+- **Should treatments be compared when their bees flew very different numbers of times?** They are,
+  with no warning in the report. A few bees that flew once are then called "different" from many
+  that flew often in up to one experiment in five, with no true difference (README.md has figures).
+  The report could warn or refuse, or shuffle only among bees with equal numbers of flights.
 - **Should an arc allow for being shown only after a significant test?** It doesn't. Its level is a
   share of all experiments, as is usual, so when a preference is weak and seldom detected, many of
   the arcs that are shown miss the true mean (README.md has figures). Allowing for that would take
@@ -11,9 +15,15 @@
 - **Does the pattern have a front and a back?** Polarized light at 10° looks the same as at 190°.
   The pattern's angle is taken as written, so those two give opposite headings. That makes no
   difference to the two-ended model, but a single direction means something only if the pattern's
-  angle is always measured at the same end.
+  angle is always measured at the same end. If the pattern is only ever set between 0° and 180°,
+  bees that ignore it and leave toward one side of the room show a single direction too.
 - **Which two-ended model is meant?** This is the von Mises distribution of doubled angles, whose
-  two ends are opposite and equally likely. It isn't a mixture with ends of different weights.
+  two ends are opposite and equally likely. It isn't a mixture with ends of different weights. So 19
+  bees that fly close to 0° and one that flies to 180° are reported as two-ended, since that model
+  has the higher likelihood. A mixture, or a test that both ends are used, would say otherwise.
+- **Are exits ever recorded by sector?** Angles are taken as exact. Bees that all have the same
+  angle get an arc of no width, and four bees that pick among four exits at random show a preference
+  13% of the time. Allowing for that would take the sectors' width as an option.
 
 ## Rules that must always hold
 1. Adding a full turn to any angle changes nothing.
@@ -32,8 +42,9 @@
   spelled in several ways is shown in one of them.
 - A row whose cells are all blank is passed over, whatever its length, even above the header. Any
   other row has to have as many cells as the header.
-- A quoted cell may have several lines. But if that hides a line that looks like another flight, with
-  the header's number of cells and a number for an angle, the table is refused. Ditto marks do that.
+- A quoted cell may have several lines. But if that hides a line that looks like another flight,
+  with the header's number of cells and a number for an angle, the table is refused. Ditto marks do
+  that.
 - The header has to name each of the four columns just once. Other columns may share a name.
 - Treatments are listed in order of name. The order of the rows changes no number.
 - A p that equals the level is significant. It's judged before it's rounded for printing, so a
