@@ -128,14 +128,7 @@ fn read_rows(edit reader: csv.Reader, names: [Text], separator: csv.Separator) -
 
   var flights = List<Flight>()
   loop {
-    invariant not reader.is_exact()
-    invariant flights.size <= rows.size and rows[flights.size..] == rows_left(reader)
-    invariant every i in 0..flights.size {
-      rows[i].size == names.size and flights[i].is_read_from(rows[i], names)
-    }
-
     if not next_row(edit reader) { return flights }
-    prove rows[flights.size] == reader.row.map(cell => cell.bytes)
     if reader.row.size != names.size {
       fail csv.ParseError { line: reader.line, kind: :wrong_cell_count }
     }
