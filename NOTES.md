@@ -2,8 +2,8 @@
 
 ## Open questions about the spec
 - **Should treatments be compared when their bees flew very different numbers of times?** They are,
-  with no warning in the report. A few bees that flew once are then called "different" from many
-  that flew often in up to one experiment in five, with no true difference (README.md has figures).
+  with no warning in the report. With no true difference, two bees that flew once are called
+  "different" from 24 that flew ten times in about one experiment in five (README.md has more).
   The report could warn or refuse, or shuffle only among bees with equal numbers of flights.
 - **Should an arc allow for being shown only after a significant test?** It doesn't. Its level is a
   share of all experiments, as is usual, so when a preference is weak and seldom detected, many of
