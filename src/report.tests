@@ -1,12 +1,15 @@
 import random
+import ./bees { Bee }
 import ./flights { Name }
-import ./samples { one_flight_each }
+import ./samples { bee, one_flight_each }
 
 const usual = Shuffling { count: 9999, seed: 1 }
 
-fn section(headings: [Int]) -> Text {
-  treatment_section(Treatment { name: Name("uv"), bees: one_flight_each(headings) }, 0.05)
+fn section_of(bees: [Bee], alpha: Alpha = 0.05) -> Text {
+  treatment_section(Treatment { name: Name("uv"), bees }, alpha)
 }
+
+fn section(headings: [Int]) -> Text { section_of(one_flight_each(headings)) }
 
 test "an angle is rounded to a tenth, and never reaches 360" {
   expect degrees(12_349_999) == "12.3°" and degrees(12_350_000) == "12.4°"
@@ -41,6 +44,41 @@ test "both ends of a line are reported" {
 test "a line has an arc at each end, which may pass through zero" {
   expect section([170, 175, 5, 180, 190, 355, 10, 200])
     .contains("95% confidence arc: 354.9° to 11.5°, and 174.9° to 191.5°.\n")
+}
+
+test "a line that one stray bee makes says which end the others favor" {
+  expect section(List.filled_by(19, i => i - 9) + [180]).starts_with("""
+    uv: n = 20 bees (20 flights)
+      Two-ended preference. Mean headings: 0.0° and 180.0°.
+      95% confidence arc: 357.4° to 2.6°, and 177.4° to 182.6°.
+      Bees at each end: 19.00 and 1.00. Most bees favor 0.0° (p < 0.0001).
+
+      model
+    """)
+}
+
+test "a bee is shared between the ends, and a flight at right angles counts half to each" {
+  bees = [
+    bee([40, 45, 220, 35]),
+    bee([37, 217]),
+    bee([43, 223, 223]),
+    bee([30, 50, 130, 220]),
+    bee([215, 225, 40]),
+    bee([40, 40, 220]),
+  ]
+  expect section_of(bees).contains(
+    "  Bees at each end: 3.21 and 2.79. Neither end is significantly favored (p = 1.0000).\n"
+  )
+}
+
+test "an end is named if p is at most the level, and an evenly split bee has no say" {
+  bees = List.filled_by(7, i => bee([244, 248, 240, 64].map(heading => heading + 2 * i)))
+    + [bee([70, 250])]
+  expect section_of(bees, each(0.05, 0.015625))
+    .contains("  Bees at each end: 2.25 and 5.75. Most bees favor 250.0° (p = 0.0156).\n")
+  expect section_of(bees, each(0.01, 0.0156)).contains(
+    "  Bees at each end: 2.25 and 5.75. Neither end is significantly favored (p = 0.0156).\n"
+  )
 }
 
 test "an arc that can't be determined is said to be so" {
