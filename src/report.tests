@@ -1,7 +1,8 @@
+import math
 import random
 import ./bees { Bee }
 import ./flights { Name }
-import ./samples { bee, one_flight_each }
+import ./samples { Colony, bee, one_flight_each, plain_sign_test }
 
 const usual = Shuffling { count: 9999, seed: 1 }
 
@@ -79,6 +80,97 @@ test "an end is named if p is at most the level, and an evenly split bee has no 
   expect section_of(bees, each(0.01, 0.0156)).contains(
     "  Bees at each end: 2.25 and 5.75. Neither end is significantly favored (p = 0.0156).\n"
   )
+}
+
+// The flights are balanced around a whole degree, so that some are at right angles to their line.
+fn bees_around_a_line(edit rng: random.Rng) -> List<Bee> {
+  axis = rng.below(360)
+  reversed = [0.0, 0.1, 0.5][rng.below(3)]
+  scatter = [10, 45, 90][rng.below(3)]
+  List.filled_by(rng.between(1, 40), _ => {
+    var headings = List<Int>()
+    for _ in 0..rng.between(1, 4) {
+      end = if rng.chance(reversed) { axis + 180 } else { axis }
+      offset = rng.below(scatter)
+      match rng.below(10) {
+        0 => headings.push(end + 90)
+        1..=4 => headings.extend([end - offset, end + offset])
+        else => headings.push(end)
+      }
+    }
+
+    bee(headings)
+  })
+}
+
+// The plain version: the share of a bee that's at this end, going by each flight's cosine.
+fn plain_share(one: Bee, end: Angle) -> F64 {
+  cosines = one.headings.map(heading => (F64(heading - end) / 1e6).to_radians().cos())
+  math.sum_of(cosines, cosine => if cosine.abs() < 1e-12 {
+    0.5
+  } else if cosine > 0.0 {
+    1.0
+  } else {
+    0.0
+  }) / F64(cosines.size)
+}
+
+test "just a two-ended preference has a line about ends, which matches the plain version" (
+  seed: u32,
+) {
+  var rng = random.new(seed)
+  bees = bees_around_a_line(edit rng)
+  for alpha in [0.001, 0.05, 0.125, 0.9] {
+    text = section_of(bees, alpha)
+    means = mean_headings(summary.summarize(bees, alpha).preference)
+    expect text.count("each end") == text.count("Two-ended preference")
+    if means.size < 2 { continue }
+
+    counts = means.map(end => math.sum_of(bees, one => plain_share(one, end)))
+    favoring = means.map(end => bees.count(one => plain_share(one, end) > 0.5))
+    p_value = plain_sign_test(favoring[0], favoring[1])
+    finding = if p_value > alpha {
+      "Neither end is significantly favored"
+    } else {
+      "Most bees favor {degrees(means[if favoring[0] > favoring[1] { 0 } else { 1 }])}"
+    }
+
+    line = text.lines()[3]
+    (first, some(rest)) = line.trim_prefix("  Bees at each end: ").cut_text(" and ")
+      else panic("the line under the arc has two counts")
+    (second, ending) = rest.cut_text(". ")
+    for i, printed in [first, second] {
+      expect printed.to_float() is some(count) and count.is_near(counts[i], 0.005 + 1e-9)
+    }
+
+    p_text = if p_value < 0.0001 { "< 0.0001" } else { "= {p_value.to_fixed(4)}" }
+    expect ending == "{finding} (p {p_text})."
+  }
+}
+
+// Returns, for each of 300 experiments that's called two-ended, whether an end is named as well.
+fn ends_named(reversed: F64) -> List<Bool> {
+  var rng = random.new(1)
+  colony = Colony { bees: 20, flights: 1, between_bees: 10.0, within_bee: 0.0 }
+  sections = List.filled_by(300, _ => {
+    var bees = colony.draw(edit rng)
+    for edit one in bees {
+      if rng.chance(reversed) { one.headings = one.headings.map(angle.opposite) }
+    }
+
+    section_of(bees)
+  })
+
+  sections.filter(text => text.contains("Two-ended")).map(text => text.contains("Most bees favor"))
+}
+
+// 26 of 300 is three standard errors above 5%.
+test "a few stray bees rarely read like an even line, or an even line like a favored end" {
+  set_time_limit(120s)
+  strays = ends_named(0.1)
+  even = ends_named(0.5)
+  expect strays.size > 150 and strays.count(is_named => not is_named) <= 26
+  expect even.size > 290 and even.count(is_named => is_named) <= 26
 }
 
 test "an arc that can't be determined is said to be so" {

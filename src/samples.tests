@@ -1,4 +1,5 @@
 // Bees and plain versions for the tests of several modules.
+import big { Integer }
 import random
 import ./angle
 import ./bees { Bee }
@@ -49,4 +50,28 @@ pub fn closed_test_p_value(p_values: [F64], pair: Int) -> F64 {
   }
 
   highest
+}
+
+// Returns row n of Pascal's triangle, which has the number of ways to choose 0, 1, … n of n bees.
+pub fn ways_to_choose(n: Size) -> List<Integer> {
+  var row = List.filled(n + 1, Integer.from_int(0))
+  row[0] = Integer.from_int(1)
+  for size in 1..=n {
+    for i in reverse 1..=size { row[i] = row[i].add(row[i - 1]) }
+  }
+
+  row
+}
+
+// The sign test in its plain form: the share of all outcomes that are at least as uneven.
+pub fn plain_sign_test(first: Size, second: Size) -> F64 {
+  var as_uneven = Integer.from_int(0), all = Integer.from_int(0)
+  for chosen, ways in ways_to_choose(first + second) {
+    all = all.add(ways)
+    if (2 * chosen - first - second).abs() >= (first - second).abs() {
+      as_uneven = as_uneven.add(ways)
+    }
+  }
+
+  as_uneven.divide_to_float(all) else panic("there's an outcome")
 }
