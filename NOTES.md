@@ -35,6 +35,9 @@
 5. Bees that fly both ways along a line are found to prefer that line. Their flights don't cancel.
 6. A shuffle moves whole bees. None is split, lost or copied, and each treatment keeps its size.
 7. No flight is dropped or guessed at. A row that can't be read stops the run, and is named.
+8. The counts at the two ends of a line add up to the number of bees, before rounding. A bee that
+   repeats all its flights changes neither those counts nor the sign test.
+9. A treatment with no two-ended preference gets no line about ends.
 
 ## Other rules
 - Angles are rounded to the nearest millionth of a degree as they're read, and a half rounds up.
@@ -55,6 +58,8 @@
   shown as "infinite". If both models' are, the single direction is chosen.
 - If a significant preference's arc can't exclude the directions at right angles to the mean (45°
   from it, for a line), the mean is given and the arc is "too wide to determine".
+- A flight is at right angles to a line if it's exactly 90° from the mean heading, with both in whole
+  millionths of a degree. The printed mean, which is rounded to a tenth, plays no part.
 - A rose has twelve sectors, centered on 0°, 30° and so on. A heading on a border goes to the
   sector that follows it. Each rose is scaled to its own largest petal.
 - If there are too few shuffles for any pair of treatments to be significant, the report says so,

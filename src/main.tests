@@ -125,7 +125,9 @@ test "the order of the rows changes nothing" (seed: u32) {
   expect report_for(rows) == before
 }
 
-fn without_flight_counts(text: Str) -> List<Str> { text.lines().map(line => line.cut('(').0) }
+fn without_flight_counts(text: Str) -> List<Str> {
+  text.lines().map(line => if line.contains(": n = ") { line.cut('(').0 } else { line })
+}
 
 test "a bee that flies everything three times changes only the count of flights" (seed: u32) {
   var rng = random.new(seed)
@@ -165,7 +167,7 @@ test "at any level, a mean is shown in words and on the rose just if a model is 
     expect section.contains("No significant preference.") != is_significant
     expect section.contains("Mean heading") == is_significant
     expect section.contains("arc") == is_significant
-    expect section.replace("Mean", "").contains("M") == is_significant
+    expect section.replace("Mean", "").replace("Most", "").contains("M") == is_significant
 
     printed = section.lines()
       .filter(line => line.starts_with("  single-direction") or line.starts_with("  two-ended"))
@@ -270,6 +272,7 @@ test "the example in the README" {
     each(
       "depolarized: n = 10 bees (40 flights)\n  No significant preference.\n",
       "Mean headings: 88.3° and 268.3°.\n  95% confidence arc: 80.0° to 96.2°, and 260.0° to 276.2°.\n",
+      "276.2°.\n  Bees at each end: 6.37 and 5.63. Neither end is significantly favored (p = 1.0000).\n",
       "Mean heading: 340.2°.\n  95% confidence arc: 324.1° to 357.5°.\n",
       "depolarized vs polarized            10000  0.0001      0.0003  different\n",
     )

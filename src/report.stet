@@ -2,8 +2,9 @@
 import printf
 import unicode
 import ./angle { Angle }
-import ./bees { Treatment }
+import ./bees { Bee, Treatment }
 import ./compare { Comparison, Shuffling }
+import ./ends
 import ./rose
 import ./summary { Alpha, Arc, Preference, Summary }
 import ./von_mises { Model }
@@ -47,7 +48,7 @@ fn treatment_section(treatment: Treatment, alpha: Alpha) -> Text {
 
   found = summary.summarize(treatment.bees, alpha)
   title(treatment)
-    + indent(verdict(found.preference, alpha))
+    + indent(verdict(found.preference, alpha) + ends_line(treatment.bees, found.preference, alpha))
     + "\n"
     + indent(model_table(found, treatment.bees.size))
     + "\n"
@@ -100,6 +101,27 @@ fn confidence_arcs(preference: Preference) -> Text {
 
 fn span(arc: Arc) -> Text { "{degrees(arc.from)} to {degrees(arc.to)}" }
 
+// A few stray bees are enough to make a line, so this says how evenly its ends are used.
+fn ends_line(bees: [Bee], preference: Preference?, alpha: Alpha) -> Text {
+  claim result.is_empty() == (preference?.model != Model.two_ended)
+
+  means = mean_headings(preference)
+  if means.size < 2 { return "" }
+
+  first = ends.count(bees, means[0])
+  second = ends.count(bees, means[1])
+  p_value = ends.sign_test(first.favoring, second.favoring)
+  finding = if p_value <= alpha {
+    favored = if first.favoring > second.favoring { first } else { second }
+    "Most bees favor {degrees(favored.direction)}"
+  } else {
+    "Neither end is significantly favored"
+  }
+
+  counts = "{first.weight.to_fixed(2)} and {second.weight.to_fixed(2)}"
+  "Bees at each end: {counts}. {finding} ({p_in_words(p_value)}).\n"
+}
+
 fn model_table(found: Summary, bee_count: Int) -> Text {
   var rows: List<List<Text>> = [
     ["model", "mean length", "concentration", "log-likelihood", "p"],
@@ -151,8 +173,18 @@ fn decimal(number: F64) -> Text {
   if number == F64.infinity() { "infinite" } else { number.round_to(2).to_fixed(2) }
 }
 
+const smallest_printed_p = 0.0001
+
 fn probability(p_value: F64) -> Text {
-  if p_value < 0.0001 { "<0.0001" } else { p_value.to_fixed(4) }
+  if p_value < smallest_printed_p { "<{smallest_printed_p}" } else { p_value.to_fixed(4) }
+}
+
+fn p_in_words(p_value: F64) -> Text {
+  if p_value < smallest_printed_p {
+    "p < {smallest_printed_p}"
+  } else {
+    "p = {probability(p_value)}"
+  }
 }
 
 fn indent(text: Str) -> Text {

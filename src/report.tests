@@ -1,6 +1,5 @@
 import math
 import random
-import ./bees { Bee }
 import ./flights { Name }
 import ./samples { Colony, bee, one_flight_each, plain_sign_test }
 
@@ -80,6 +79,12 @@ test "an end is named if p is at most the level, and an evenly split bee has no 
   expect section_of(bees, each(0.01, 0.0156)).contains(
     "  Bees at each end: 2.25 and 5.75. Neither end is significantly favored (p = 0.0156).\n"
   )
+}
+
+test "the end that's named is the one that more bees favor, even if it has less weight" {
+  bees = List.filled(17, bee(List.filled(6, 20) + List.filled(5, 200)))
+    + one_flight_each([200, 200, 200])
+  expect section_of(bees).contains("9.27 and 10.73. Most bees favor 20.0° (p = 0.0026).\n")
 }
 
 // The flights are balanced around a whole degree, so that some are at right angles to their line.
