@@ -262,3 +262,37 @@ test "when more shuffles are asked for, nothing was significant and more splits 
     expect compare.all_pairs(treatments, usual) != compare.all_pairs(treatments, few)
   }
 }
+
+fn named(name: Str, bees: [Bee]) -> Treatment { Treatment { name: Name(name), bees } }
+
+fn two_flights_each() -> List<Bee> { List.filled_by(8, i => bee([10 + 5 * i, 30 + 5 * i])) }
+
+test "a difference from a few bees that flew half as often comes with a caution" {
+  treatments = [named("dim", one_flight_each([150, 170])), named("uv", two_flights_each())]
+  expect write(treatments, 0.05, usual).ends_with("""
+      treatments  splits       p  adjusted p  result
+      dim vs uv   all 45  0.0222      0.0222  different
+      Caution: dim vs uv may differ only in flights per bee (1.0 and 2.0).
+
+    """)
+}
+
+test "eight bees need no caution, and nor do a few that flew more" {
+  treatments = [
+    named("dim", one_flight_each(List.filled_by(8, i => 150 + 5 * i))),
+    named("uv", [10, 20, 30, 40].map(heading => bee([heading, heading + 20, heading + 15]))),
+  ]
+  expect write(treatments, 0.05, usual).ends_with("all 495  0.0020      0.0020  different\n")
+}
+
+test "a caution gives each mean to one decimal" {
+  treatments = [
+    named("blue", one_flight_each([10, 20, 30])),
+    named("green", [bee([200, 205, 190]), bee([210, 215, 220]), bee([225, 230])]),
+  ]
+  expect write(treatments, 0.1, usual).ends_with("""
+      blue vs green  all 20  0.1000      0.1000  different
+      Caution: blue vs green may differ only in flights per bee (1.0 and 2.7).
+
+    """)
+}
