@@ -296,3 +296,56 @@ test "a caution gives each mean to one decimal" {
 
     """)
 }
+
+fn mean_flights(treatment: Treatment) -> F64 {
+  F64(treatment.bees.flat_map(one => one.headings).size) / F64(treatment.bees.size)
+}
+
+test "under the table are cautions for just the doubtful differences, in its order" (seed: u32) {
+  var rng = random.new(seed)
+  treatments = List.filled_by(rng.between(2, 4), t => {
+    mean = 90 * rng.below(4)
+    fewest = rng.between(1, 4)
+    extra = rng.below(2)
+    named("t{t}", List.filled_by(rng.between(1, 9), _ => {
+      bee(List.filled_by(fewest + rng.between(0, extra), _ => mean + rng.below(40)))
+    }))
+  })
+
+  few = Shuffling { count: 199, seed: 1 }
+  alpha = [0.05, 0.3][rng.below(2)]
+  lines = comparison_section(compare.all_pairs(treatments, few), alpha, few).lines()
+
+  var row = 2, cautions = List<Text>()
+  for at, a in treatments {
+    for b in treatments[at + 1..] {
+      is_doubtful = (a.bees.size < 8 and mean_flights(a) <= mean_flights(b) / 2.0)
+        or (b.bees.size < 8 and mean_flights(b) <= mean_flights(a) / 2.0)
+      if lines[row].ends_with("different") and is_doubtful {
+        means = "{mean_flights(a).to_fixed(1)} and {mean_flights(b).to_fixed(1)}"
+        pair = "{a.name.text} vs {b.name.text}"
+        cautions.push("  Caution: {pair} may differ only in flights per bee ({means}).")
+      }
+
+      row += 1
+    }
+  }
+
+  expect lines[row..].join("\n") == cautions.join("\n")
+}
+
+// 7.1% is three standard errors above 5%.
+test "however few bees flew less, a false difference rarely goes without a caution" {
+  set_time_limit(120s)
+  few = Colony { bees: each(2, 3, 7, 8), flights: 1, between_bees: 10.0, within_bee: 60.0 }
+  many = Colony { ..few, bees: 24, flights: 10 }
+  var rng = random.new(1), unwarned = 0
+  for seed in 0..1000 {
+    treatments = [named("dim", few.draw(edit rng)), named("uv", many.draw(edit rng))]
+    shuffling = Shuffling { count: 99, seed }
+    text = comparison_section(compare.all_pairs(treatments, shuffling), 0.05, shuffling)
+    if text.contains("different") and not text.contains("Caution") { unwarned += 1 }
+  }
+
+  expect unwarned < 71
+}
