@@ -1,10 +1,6 @@
 # Notes
 
 ## Open questions about the spec
-- **Should treatments be compared when their bees flew very different numbers of times?** They are,
-  with no warning in the report. With no true difference, two bees that flew once are called
-  "different" from 24 that flew ten times in about one experiment in five (README.md has more).
-  The report could warn or refuse, or shuffle only among bees with equal numbers of flights.
 - **Should an arc allow for being shown only after a significant test?** It doesn't. Its level is a
   share of all experiments, as is usual, so when a preference is weak and seldom detected, many of
   the arcs that are shown miss the true mean (README.md has figures). Allowing for that would take
@@ -30,7 +26,7 @@
 2. A heading is measured from the pattern, so turning the pattern and the exit together changes
    nothing.
 3. The sample size is the number of bees. A bee that repeats its flights gains no weight, and makes
-   no result more certain.
+   no result more certain. Only the cautions about flights per bee may come or go.
 4. When the headings show no significant preference, no mean direction is reported.
 5. Bees that fly both ways along a line are found to prefer that line. Their flights don't cancel.
 6. A shuffle moves whole bees. None is split, lost or copied, and each treatment keeps its size.
@@ -62,5 +58,6 @@
   millionths of a degree. The printed mean, which is rounded to a tenth, plays no part.
 - A rose has twelve sectors, centered on 0°, 30° and so on. A heading on a border goes to the
   sector that follows it. Each rose is scaled to its own largest petal.
+- In a caution, a mean number of flights that's halfway between two tenths rounds up.
 - If there are too few shuffles for any pair of treatments to be significant, the report says so,
   unless every split has been tried already.

@@ -15,16 +15,44 @@ pub data Tally { as_extreme: Int, tried: Int, is_exact: Bool } where 1 <= as_ext
 
 pub fn Tally.p_value(self) -> F64 { F64(@as_extreme) / F64(@tried) }
 
-pub data Comparison { first: Text, second: Text, tally: Tally, adjusted_p_value: F64 }
+// One of the two treatments in a comparison.
+pub data Side { name: Text, bee_count: Size, flight_count: Int }
+
+fn Side.of(treatment: Treatment) -> Side {
+  claim result.name == treatment.name.text and result.bee_count == treatment.bees.size
+  claim result.flight_count == treatment.bees.sum(bee => bee.headings.size)
+
+  Side {
+    name: treatment.name.text,
+    bee_count: treatment.bees.size,
+    flight_count: treatment.flight_count(),
+  }
+}
+
+pub fn Side.flights_per_bee(self) -> F64 { F64(@flight_count) / F64(@bee_count) }
+
+// A bee that flew less has a noisier profile. With few such bees, that alone can pass for a
+// difference. The means are compared by multiplying across, so that exactly half counts.
+fn Side.is_thin_beside(self, other: Side) -> Bool {
+  @bee_count < 8 and 2 * @flight_count * other.bee_count <= other.flight_count * @bee_count
+}
+
+pub data Comparison { first: Side, second: Side, tally: Tally, adjusted_p_value: F64 }
+
+pub fn Comparison.is_different(self, alpha: F64) -> Bool { @adjusted_p_value <= alpha }
+
+pub fn Comparison.needs_caution(self, alpha: F64) -> Bool {
+  @is_different(alpha) and (@first.is_thin_beside(@second) or @second.is_thin_beside(@first))
+}
 
 pub fn all_pairs(treatments: [Treatment], shuffling: Shuffling) -> List<Comparison> {
   spec all = pairs_below(treatments.size)
   claim result.size == all.size
 
-  // A pair's names, its tally and its adjusted p all belong together.
+  // A pair's names and sizes, its tally and its adjusted p all belong together.
   claim every i, (first, second) in all {
-    result[i].first == treatments[first].name.text
-      and result[i].second == treatments[second].name.text
+    result[i].first == Side.of(treatments[first])
+      and result[i].second == Side.of(treatments[second])
       and result[i].tally
         == shuffle_test(treatments[first].bees, treatments[second].bees, shuffling)
   }
@@ -40,10 +68,11 @@ pub fn all_pairs(treatments: [Treatment], shuffling: Shuffling) -> List<Comparis
     i => shuffle_test(treatments[pairs[i].0].bees, treatments[pairs[i].1].bees, shuffling),
   )
   adjusted = holm_adjusted(tallies)
+  sides = treatments.map(treatment => Side.of(treatment))
   List.filled_by(pairs.size, i => {
     Comparison {
-      first: treatments[pairs[i].0].name.text,
-      second: treatments[pairs[i].1].name.text,
+      first: sides[pairs[i].0],
+      second: sides[pairs[i].1],
       tally: tallies[i],
       adjusted_p_value: adjusted[i],
     }

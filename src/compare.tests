@@ -99,7 +99,8 @@ test "each pair is compared once" {
     Treatment { name: Name("b"), bees: one_flight_each([0, 5, 10, 15, 20]) },
     Treatment { name: Name("c"), bees: one_flight_each([90, 95, 100, 105, 110]) },
   ]
-  expect all_pairs(treatments, usual).map(pair => (pair.first + pair.second, pair.adjusted_p_value))
+  expect all_pairs(treatments, usual)
+      .map(pair => (pair.first.name + pair.second.name, pair.adjusted_p_value))
     == [("ab", 1.0), ("ac", 6.0 / 252.0), ("bc", 6.0 / 252.0)]
 }
 

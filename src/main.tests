@@ -125,8 +125,13 @@ test "the order of the rows changes nothing" (seed: u32) {
   expect report_for(rows) == before
 }
 
+fn without_cautions(text: Str) -> List<Str> {
+  text.lines().filter(line => not line.starts_with("  Caution: "))
+}
+
+// Flights are counted in the titles, and in the cautions about flights per bee.
 fn without_flight_counts(text: Str) -> List<Str> {
-  text.lines().map(line => if line.contains(": n = ") { line.cut('(').0 } else { line })
+  without_cautions(text).map(line => if line.contains(": n = ") { line.cut('(').0 } else { line })
 }
 
 test "a bee that flies everything three times changes only the count of flights" (seed: u32) {
@@ -207,7 +212,7 @@ data PrintedPair { first: Text, second: Text, p_value: F64, adjusted: F64, is_di
 
 // A row's words are: first, "vs", second, perhaps "all", splits, p, adjusted p and the result.
 fn printed_pairs(output: Str) -> List<PrintedPair> {
-  output.lines().filter(line => line.contains(" vs ")).map(line => {
+  without_cautions(output).filter(line => line.contains(" vs ")).map(line => {
     words = line.words().filter(word => word != "all")
     numbers = words[3..6].map(word => word.to_float() else panic("these are numbers"))
     PrintedPair {

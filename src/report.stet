@@ -145,21 +145,33 @@ fn comparison_section(comparisons: [Comparison], alpha: Alpha, shuffling: Shuffl
   var rows: List<List<Text>> = [["treatments", "splits", "p", "adjusted p", "result"]]
   for pair in comparisons {
     rows.push([
-      "{pair.first} vs {pair.second}",
+      pair_name(pair),
       if pair.tally.is_exact { "all {pair.tally.tried}" } else { "{pair.tally.tried}" },
       probability(pair.tally.p_value()),
       probability(pair.adjusted_p_value),
-      if pair.adjusted_p_value <= alpha { "different" } else { "not significant" },
+      if pair.is_different(alpha) { "different" } else { "not significant" },
     ])
   }
 
   var body = unicode.format_table(rows, [:left, :right, :right, :right])
+  for pair in comparisons {
+    if pair.needs_caution(alpha) { body.add(caution(pair)) }
+  }
+
   lowest_possible = F64(comparisons.size) / (F64(shuffling.count) + 1.0)
   if lowest_possible > alpha and comparisons.any(pair => not pair.tally.is_exact) {
     body.add("With so few shuffles, no pair could be significant. Raise --shuffles.\n")
   }
 
   "Comparisons, by shuffling whole bees (seed {shuffling.seed})\n" + indent(body)
+}
+
+fn pair_name(pair: Comparison) -> Text { "{pair.first.name} vs {pair.second.name}" }
+
+fn caution(pair: Comparison) -> Text {
+  name = printf.replace_control_chars(pair_name(pair))
+  means = [pair.first, pair.second].map(side => side.flights_per_bee().round_to(1).to_fixed(1))
+  "Caution: {name} may differ only in flights per bee ({means.join(" and ")}).\n"
 }
 
 // It's wrapped after it's rounded, so that 359.96° doesn't print as 360.0°.

@@ -297,6 +297,21 @@ test "a caution gives each mean to one decimal" {
     """)
 }
 
+test "the means are compared before they're rounded, and a half rounds up" {
+  dim = named("dim", [bee([150, 155]), bee([160]), bee([165]), bee([170])])
+  for (flights, caution) in [(49, none), (50, "(1.3 and 2.5)"), (51, "(1.3 and 2.6)")] {
+    uv = List.filled_by(20, i => bee(List.filled(if i < flights - 40 { 3 } else { 2 }, i)))
+    text = write([dim, named("uv", uv)], 0.05, usual)
+    expect text.ends_with(if caution is some(means) { "bee {means}.\n" } else { "different\n" })
+  }
+}
+
+test "a name in a caution can't control the terminal, or start a line" {
+  dim = named("a\u{1b}[2J\nb", one_flight_each([150, 170]))
+  expect write([dim, named("uv", two_flights_each())], 0.05, usual)
+    .contains("Caution: a\u{fffd}[2J\u{fffd}b vs uv may")
+}
+
 fn mean_flights(treatment: Treatment) -> F64 {
   F64(treatment.bees.flat_map(one => one.headings).size) / F64(treatment.bees.size)
 }
