@@ -364,3 +364,22 @@ test "however few bees flew less, a false difference rarely goes without a cauti
 
   expect unwarned < 71
 }
+
+test "a pair that could never differ has too few bees, and still counts in the correction" {
+  treatments = [
+    named("blue", one_flight_each([10, 20, 30])),
+    named("dark", one_flight_each([100])),
+    named("green", one_flight_each([200, 210, 225])),
+    named("uv", one_flight_each([5, 15, 25, 40])),
+  ]
+  expect write(treatments, 0.05, usual).ends_with("""
+      treatments     splits       p  adjusted p  result
+      blue vs dark    all 4  1.0000      1.0000  too few bees
+      blue vs green  all 20  0.1000      0.5000  too few bees
+      blue vs uv     all 35  0.9429      1.0000  not significant
+      dark vs green   all 4  1.0000      1.0000  too few bees
+      dark vs uv      all 5  1.0000      1.0000  too few bees
+      green vs uv    all 35  0.0286      0.1714  not significant
+
+    """)
+}
