@@ -1,7 +1,8 @@
+import big { Integer }
 import math
 import random
 import ./flights { Name }
-import ./samples { Colony, bee, one_flight_each, plain_sign_test }
+import ./samples { Colony, bee, one_flight_each, plain_sign_test, ways_to_choose }
 
 const usual = Shuffling { count: 9999, seed: 1 }
 
@@ -382,4 +383,40 @@ test "a pair that could never differ has too few bees, and still counts in the c
       green vs uv    all 35  0.0286      0.1714  not significant
 
     """)
+}
+
+// Compares two treatments whose bees fly near 0° and near `apart`.
+fn pair_with(sizes: (Size, Size), apart: Int, shuffling: Shuffling) -> List<Comparison> {
+  treatments = [
+    named("a", one_flight_each(List.filled_by(sizes.0, i => i % 7))),
+    named("b", one_flight_each(List.filled_by(sizes.1, i => apart + i % 7))),
+  ]
+  compare.all_pairs(treatments, shuffling)
+}
+
+test "like bees are \"not significant\" just if as many could have been called different" {
+  sizes = (each(1..=6), each(1..=6))
+  alike = pair_with(sizes, 0, usual)
+  far_apart = pair_with(sizes, 90, usual)
+  best = far_apart[0].adjusted_p_value
+
+  for level in [0.001, 0.01, 0.05, 0.1, best, best.nextafter(0.0)] {
+    alpha = Alpha.of(level) else continue
+    could_differ = comparison_section(far_apart, alpha, usual).contains("different")
+    expect comparison_section(alike, alpha, usual)
+      .ends_with(if could_differ { "  not significant\n" } else { "  too few bees\n" })
+  }
+}
+
+// With 523 bees each, the number of splits is too large for a float.
+test "too few bees goes by all possible splits, however few are tried and however strict the level" {
+  (first, second) = each((2, 700), (30, 30), (41, 40), (200, 200), (523, 523))
+  once = Shuffling { count: 1, seed: 1 }
+  pairs = pair_with((first, second), 0, once)
+  best = Integer.from_int(if first == second { 2 } else { 1 })
+      .divide_to_float(ways_to_choose(first + second)[first])
+    else panic("there are splits")
+
+  expect comparison_section(pairs, best * 1.000001, once).contains("not significant")
+  expect comparison_section(pairs, best * 0.999999, once).contains("too few bees")
 }
