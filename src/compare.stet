@@ -39,10 +39,42 @@ fn Side.is_thin_beside(self, other: Side) -> Bool {
 
 pub data Comparison { first: Side, second: Side, tally: Tally, adjusted_p_value: F64 }
 
-pub fn Comparison.is_different(self, alpha: F64) -> Bool { @adjusted_p_value <= alpha }
+pub table Verdict | title: Str {
+  different       | "different"
+  not_significant | "not significant"
+  too_few_bees    | "too few bees"
+}
+
+pub fn Comparison.verdict(self, alpha: F64) -> Verdict {
+  // The sizes never make or hide a difference, and a lone bee is never evidence of likeness.
+  claim (result == :different) == (@adjusted_p_value <= alpha)
+  claim if alpha < 1.0 and (@first.bee_count == 1 or @second.bee_count == 1) {
+    result != :not_significant
+  }
+
+  if @adjusted_p_value <= alpha { return :different }
+  if smallest_p_value(@first.bee_count, @second.bee_count) > alpha { return :too_few_bees }
+  :not_significant
+}
+
+// Returns the lowest p that treatments of these sizes could give, if every split were tried.
+fn smallest_p_value(first: Size, second: Size) -> F64 {
+  if first == 1 or second == 1 { return 1.0 }
+
+  // Counting in this tiny unit keeps the count from overflowing until p is too small for a float.
+  one_split = F64(1).ldexp(-200)
+  var splits = one_split
+  for chosen in 1..=min(first, second) {
+    splits = splits * F64(max(first, second) + chosen) / F64(chosen)
+  }
+
+  // If the sizes are equal, a split always ties with its mirror image.
+  (if first == second { 2.0 * one_split } else { one_split }) / splits
+}
 
 pub fn Comparison.needs_caution(self, alpha: F64) -> Bool {
-  @is_different(alpha) and (@first.is_thin_beside(@second) or @second.is_thin_beside(@first))
+  @verdict(alpha) == :different
+    and (@first.is_thin_beside(@second) or @second.is_thin_beside(@first))
 }
 
 pub fn all_pairs(treatments: [Treatment], shuffling: Shuffling) -> List<Comparison> {

@@ -149,7 +149,7 @@ fn comparison_section(comparisons: [Comparison], alpha: Alpha, shuffling: Shuffl
       if pair.tally.is_exact { "all {pair.tally.tried}" } else { "{pair.tally.tried}" },
       probability(pair.tally.p_value()),
       probability(pair.adjusted_p_value),
-      if pair.is_different(alpha) { "different" } else { "not significant" },
+      pair.verdict(alpha).title,
     ])
   }
 

@@ -220,7 +220,7 @@ test "treatments are compared if there are several" {
       green vs uv  all 70  0.0286      0.0286  different
 
     """)
-  expect write(two_treatments("green"), 0.01, usual).ends_with("0.0286  not significant\n")
+  expect write(two_treatments("green"), 0.01, usual).ends_with("0.0286  too few bees\n")
   expect not write(two_treatments("green")[..1], 0.05, usual).contains("Comparisons")
 }
 
@@ -419,4 +419,12 @@ test "too few bees goes by all possible splits, however few are tried and howeve
 
   expect comparison_section(pairs, best * 1.000001, once).contains("not significant")
   expect comparison_section(pairs, best * 0.999999, once).contains("too few bees")
+}
+
+test "a pair that few shuffles call different stays so, whatever its sizes" {
+  shuffling = Shuffling { count: 19, seed: each(1..=20) }
+  pairs = pair_with((3, 3), 90, shuffling)
+  expect comparison_section(pairs, 0.05, shuffling).ends_with(
+    if pairs[0].tally.as_extreme == 1 { "0.0500  different\n" } else { "too few bees\n" }
+  )
 }
