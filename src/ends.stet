@@ -23,15 +23,53 @@ fn favors(bee: Bee, end: Angle) -> Bool { bee_halves(bee, end) > bee.headings.si
 // Flights are counted in halves, so that no rounding can tip a bee that's evenly split.
 fn bee_halves(bee: Bee, end: Angle) -> Int { bee.headings.sum(heading => halves(heading, end)) }
 
-// A flight belongs to the nearer end, and one at right angles counts half to each.
 fn halves(heading: Angle, end: Angle) -> Int {
+  // A flight belongs to the nearer end, and one that's as near to both counts half to each.
+  claim result == 1 + (apart(heading, angle.opposite(end)) - apart(heading, end)).sign()
+
   distance = min(angle.wrap(heading - end), angle.wrap(end - heading))
   right_angle = 90 * angle.degree
   if distance < right_angle { 2 } else if distance == right_angle { 1 } else { 0 }
 }
 
+spec fn apart(a: Int, b: Int) -> Int { min((a - b).abs(), angle.full_turn - (a - b).abs()) }
+
+// The two ends have all of a bee between them, so it can't favor both.
+pub proof fn ends_share_the_whole_bee(bee: Bee, end: Angle) {
+  claim bee_halves(bee, end) + bee_halves(bee, angle.opposite(end)) == 2 * bee.headings.size
+  claim not (favors(bee, end) and favors(bee, angle.opposite(end)))
+}
+
+spec fn repeated(headings: [Angle], times: Int) -> [Angle] {
+  if times <= 0 { [] } else { repeated(headings, times - 1) + headings }
+}
+
+// A bee that repeats all its flights, in any order, has the same share at an end and the same vote.
+pub proof fn repeats_change_nothing(bee: Bee, busy: Bee, times: Int, end: Angle) {
+  require times >= 1, is_permutation(busy.headings, repeated(bee.headings, times))
+
+  claim bee_halves(busy, end) * bee.headings.size == bee_halves(bee, end) * busy.headings.size
+  claim favors(busy, end) == favors(bee, end)
+
+  repeats_multiply(bee.headings, times, end)
+  prove busy.headings.size == times * bee.headings.size
+  prove bee_halves(busy, end) == times * bee_halves(bee, end)
+}
+
+proof fn repeats_multiply(headings: [Angle], times: Int, end: Angle) {
+  require times >= 0
+
+  claim repeated(headings, times).size == times * headings.size
+  claim repeated(headings, times).sum(heading => halves(heading, end))
+    == times * headings.sum(heading => halves(heading, end))
+
+  if times > 0 { repeats_multiply(headings, times - 1, end) }
+}
+
 // The exact two-sided sign test: twice the chance that a fair coin gives one end so few bees.
 pub fn sign_test(first: Size, second: Size) -> F64 {
+  claim if first == second { result == 1.0 }
+
   // A tail that reaches the middle is half of all the outcomes, or more.
   if (first - second).abs() <= 1 { return 1.0 }
 

@@ -21,6 +21,13 @@ pub fn write(treatments: [Treatment], alpha: Alpha, shuffling: Shuffling) -> Tex
       and marks.is_empty() != found.is_significant(alpha)
   }
 
+  // Bees are counted at the ends of a line only if it's their own two-ended preference.
+  claim before ends.count(counted, _) {
+    last summary.summarize(summarized, _) returned found
+      and summarized == counted
+      and found.preference?.model == Model.two_ended
+  }
+
   // Each treatment has its section, at the level that was asked for.
   claim every treatment in treatments { result.contains(treatment_section(treatment, alpha)) }
 

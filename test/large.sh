@@ -21,8 +21,18 @@ for text in \
   'one way: n = 1,000 bees (400,000 flights)' \
   'Single-direction preference. Mean heading: 350.0°.' \
   'Two-ended preference. Mean headings: 60.0° and 240.0°.' \
+  'Bees at each end: 500.00 and 500.00. Neither end is significantly favored (p = 1.0000).' \
   'No significant preference.'
 do
   grep -qF "$text" out || { echo "expected '$text' in: $(cat out)"; exit 1; }
 done
 [ "$(grep -c '0.0003  different$' out)" = 3 ]
+
+# The sign test's work grows with the bees, and not with the flights.
+awk 'BEGIN {
+  print "bee,treatment,pattern,exit"
+  for (bee = 0; bee < 1000000; bee++) print bee ",uv,0," (bee < 499000 ? 60 : 240) + bee % 25 - 12
+}' > bees.csv
+"$PROGRAM" bees.csv > out
+text='Bees at each end: 499000.00 and 501000.00. Most bees favor 240.0° (p = 0.0456).'
+grep -qF "$text" out || { echo "expected '$text' in: $(cat out)"; exit 1; }
