@@ -1,25 +1,20 @@
 # Notes
 
 ## Open questions about the spec
-- **Should an arc allow for being shown only after a significant test?** It doesn't. Its level is a
-  share of all experiments, as is usual, so when a preference is weak and seldom detected, many of
-  the arcs that are shown miss the true mean (README.md has figures). Allowing for that would take
-  another method, with much wider arcs for results that are barely significant.
-- **May one bee fly in several treatments?** Whole bees are shuffled between treatments, so each
-  bee has to belong to one. A file that has a bee in two is refused, since it can't be told whether
-  that's one bee tested twice, which needs a paired test, or two bees with one name.
-- **Does the pattern have a front and a back?** Polarized light at 10° looks the same as at 190°.
-  The pattern's angle is taken as written, so those two give opposite headings. That makes no
-  difference to the two-ended model, but a single direction means something only if the pattern's
-  angle is always measured at the same end. If the pattern is only ever set between 0° and 180°,
-  bees that ignore it and leave toward one side of the room show a single direction too.
-- **Which two-ended model is meant?** This is the von Mises distribution of doubled angles, whose
-  two ends are opposite and equally likely. It isn't a mixture with ends of different weights. So 19
-  bees that fly close to 0° and one that flies to 180° are reported as two-ended, since that model
-  has the higher likelihood. A mixture, or a test that both ends are used, would say otherwise.
-- **Are exits ever recorded by sector?** Angles are taken as exact. Bees that all have the same
-  angle get an arc of no width, and four bees that pick among four exits at random show a preference
-  13% of the time. Allowing for that would take the sectors' width as an option.
+- **May a pair with too few bees be called different?** It may, if `--shuffles` is below its number
+  of splits, since a sampled p can fall under the smallest exact one. Three bees against three can
+  get p = 0.05 from 19 shuffles. "Too few bees" only replaces "not significant", so that verdict
+  stays.
+- **Should one busy bee be able to remove a caution?** It can, since the caution goes by the mean.
+  Two bees that flew 1 and 19 times get none beside bees that flew ten times each. A median or the
+  fewest flights would catch that.
+
+The owner has settled these, which stay as built. README.md gives each under "Limits".
+- An arc doesn't allow for being shown only after a significant test.
+- A bee in two treatments is refused.
+- The two-ended model has equal ends.
+- Angles are taken as exact, even if they were recorded by sector.
+- The pattern's angle is taken as written.
 
 ## Rules that must always hold
 1. Adding a full turn to any angle changes nothing.
@@ -54,8 +49,8 @@
   shown as "infinite". If both models' are, the single direction is chosen.
 - If a significant preference's arc can't exclude the directions at right angles to the mean (45°
   from it, for a line), the mean is given and the arc is "too wide to determine".
-- A flight is at right angles to a line if it's exactly 90° from the mean heading, with both in whole
-  millionths of a degree. The printed mean, which is rounded to a tenth, plays no part.
+- A flight is at right angles to a line if it's exactly 90° from the mean heading, with both in
+  whole millionths of a degree. The printed mean, which is rounded to a tenth, plays no part.
 - A rose has twelve sectors, centered on 0°, 30° and so on. A heading on a border goes to the
   sector that follows it. Each rose is scaled to its own largest petal.
 - In a caution, a mean number of flights that's halfway between two tenths rounds up.
