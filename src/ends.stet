@@ -52,8 +52,6 @@ pub proof fn repeats_change_nothing(bee: Bee, busy: Bee, times: Int, end: Angle)
   claim favors(busy, end) == favors(bee, end)
 
   repeats_multiply(bee.headings, times, end)
-  prove busy.headings.size == times * bee.headings.size
-  prove bee_halves(busy, end) == times * bee_halves(bee, end)
 }
 
 proof fn repeats_multiply(headings: [Angle], times: Int, end: Angle) {

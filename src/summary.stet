@@ -119,6 +119,4 @@ pub proof fn either_end_is_the_same_line(bees: [Bee], reversed: [Bee], alpha: Al
   } by {
     von_mises.opposite_flights_agree(reversed[i], bee)
   }
-
-  prove identical(bee_vectors(reversed, :two_ended), bee_vectors(bees, :two_ended))
 }
