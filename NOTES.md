@@ -1,13 +1,7 @@
 # Notes
 
 ## Open questions about the spec
-- **May a pair with too few bees be called different?** It may, if `--shuffles` is below its number
-  of splits, since a sampled p can fall under the smallest exact one. Three bees against three can
-  get p = 0.05 from 19 shuffles. "Too few bees" only replaces "not significant", so that verdict
-  stays.
-- **Should one busy bee be able to remove a caution?** It can, since the caution goes by the mean.
-  Two bees that flew 1 and 19 times get none beside bees that flew ten times each. A median or the
-  fewest flights would catch that.
+None.
 
 The owner has settled these, which stay as built. README.md gives each under "Limits".
 - An arc doesn't allow for being shown only after a significant test.
@@ -15,20 +9,32 @@ The owner has settled these, which stay as built. README.md gives each under "Li
 - The two-ended model has equal ends.
 - Angles are taken as exact, even if they were recorded by sector.
 - The pattern's angle is taken as written.
+- A sampled p may call a small pair different.
+- The caution about flights per bee goes by the mean.
 
 ## Rules that must always hold
 1. Adding a full turn to any angle changes nothing.
-2. A heading is measured from the pattern, so turning the pattern and the exit together changes
-   nothing.
+2. A heading is measured from the pattern. So turning one flight's pattern and exit together may
+   change the lines about the room, and the report from the room, but nothing else. The lines about
+   the room are those that say whether a preference turns with the pattern, allow for the room, or
+   warn that the bees favor part of it.
 3. The sample size is the number of bees. A bee that repeats its flights gains no weight, and makes
    no result more certain. Only the cautions about flights per bee may come or go.
-4. When the headings show no significant preference, no mean direction is reported.
+4. When the headings show no significant preference, no mean direction is reported, not even one
+   that allows for the room.
 5. Bees that fly both ways along a line are found to prefer that line. Their flights don't cancel.
 6. A shuffle moves whole bees. None is split, lost or copied, and each treatment keeps its size.
 7. No flight is dropped or guessed at. A row that can't be read stops the run, and is named.
 8. The counts at the two ends of a line add up to the number of bees, before rounding. A bee that
    repeats all its flights changes neither those counts nor the sign test.
 9. A treatment with no two-ended preference gets no line about ends.
+10. If all a treatment's flights have one exit, its preference is never said to turn with the
+    pattern. If they all have one heading, it's never said to favor part of the room.
+11. Full turns, the order of the rows, turning every pattern and exit by one angle, and a bee that
+    repeats all its flights change none of the lines about the room.
+12. The lines about the room change no verdict or comparison.
+13. `--from room` gives the report that the table would give if every pattern were 0, but for its
+    first sentence and the lines about the room. It refuses the same tables as `--from pattern`.
 
 ## Other rules
 - Angles are rounded to the nearest millionth of a degree as they're read, and a half rounds up.
@@ -51,6 +57,8 @@ The owner has settled these, which stay as built. README.md gives each under "Li
   from it, for a line), the mean is given and the arc is "too wide to determine".
 - A flight is at right angles to a line if it's exactly 90° from the mean heading, with both in
   whole millionths of a degree. The printed mean, which is rounded to a tenth, plays no part.
+- The angle between a link's mean and the usual mean is rounded to a millionth of a degree before
+  it's compared with 90°. A link's mean is zero if it's shorter than a billionth, as a bee's is.
 - A rose has twelve sectors, centered on 0°, 30° and so on. A heading on a border goes to the
   sector that follows it. Each rose is scaled to its own largest petal.
 - In a caution, a mean number of flights that's halfway between two tenths rounds up.
