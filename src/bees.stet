@@ -1,10 +1,9 @@
 // Gathers flights into bees, and bees into treatments. From here on, the bee is the unit.
 part proofs/bees
 
-import ./angle { Angle }
-import ./flights { Flight, Name }
+import ./flights { Departure, Flight, Name }
 
-pub data Bee { key: Text, headings: List<Angle> } where headings.size > 0
+pub data Bee { key: Text, departures: List<Departure> } where departures.size > 0
 pub data Treatment { name: Name, bees: List<Bee> } where bees.size > 0
 
 pub data BeeInTwoTreatments { first: Flight, second: Flight }
@@ -15,8 +14,8 @@ pub fn BeeInTwoTreatments.message(self) -> Text {
     + "Each bee needs its own name and one treatment"
 }
 
-spec fn headings_of(flights: [Flight], bee_key: Text) -> [Angle] {
-  flights.filter(flight => flight.bee.key == bee_key).map(flight => flight.heading)
+spec fn departures_of(flights: [Flight], bee_key: Text) -> [Departure] {
+  flights.filter(flight => flight.bee.key == bee_key).map(flight => flight.departure)
 }
 
 pub spec fn Treatment.holds(self, flight: Flight) -> Bool {
@@ -26,7 +25,7 @@ pub spec fn Treatment.holds(self, flight: Flight) -> Bool {
 // True if each of its bees is listed once, flew in this treatment, and has just its own flights.
 pub spec fn Treatment.is_drawn_from(self, flights: [Flight]) -> Bool {
   @bees.all_distinct(bee => bee.key) and every bee in @bees {
-    is_permutation(bee.headings, headings_of(flights, bee.key)) and any flight in flights {
+    is_permutation(bee.departures, departures_of(flights, bee.key)) and any flight in flights {
       flight.bee.key == bee.key and flight.treatment.key == @name.key
     }
   }
@@ -48,8 +47,9 @@ pub fn into_treatments(flights: [Flight]) -> List<Treatment> {
   check_one_treatment_each(flights)
 
   // Sorting keeps the order of the rows from affecting a sum's rounding or a seeded shuffle.
-  sorted =
-    flights.sorted_by(flight => (flight.treatment.key[..], flight.bee.key[..], flight.heading))
+  sorted = flights.sorted_by(
+    flight => (flight.treatment.key[..], flight.bee.key[..], flight.departure.heading)
+  )
 
   // This is the last use of `sorted`. Lending it to a helper took 80 MB more for a million flights.
   spec in_order = sorted
@@ -68,7 +68,7 @@ pub fn into_treatments(flights: [Flight]) -> List<Treatment> {
     treatment = Treatment { name: members[0].treatment, bees: into_bees(members) }
     prove treatment.name.key == key
     prove every bee in treatment.bees {
-      headings_of(members, bee.key) == headings_of(in_order, bee.key)
+      departures_of(members, bee.key) == departures_of(in_order, bee.key)
     } by {
       treatment_has_whole_bee(in_order, key, bee.key)
     }
@@ -121,11 +121,19 @@ fn into_bees(flights: [Flight]) -> List<Bee> {
   }
 
   // It has all of its own flights, and no others.
-  claim every bee in result { bee.headings == headings_of(flights, bee.key) }
+  claim every bee in result {
+    bee.departures == in_fixed_order(departures_of(flights, bee.key))
+  }
 
-  flights
-    .group_by(flight => flight.bee.key)
-    .map((key, group) => { Bee { key, headings: group.map(flight => flight.heading) } })
+  flights.group_by(flight => flight.bee.key).map((key, group) => {
+    Bee { key, departures: in_fixed_order(group.map(flight => flight.departure)) }
+  })
 }
 
-pub fn Treatment.flight_count(self) -> Int { @bees.sum(bee => bee.headings.size) }
+// The pattern breaks ties here, and not in the sort of all flights. That one also picks a
+// treatment's spelling, which turning a flight's pattern and exit together mustn't change.
+fn in_fixed_order(departures: [Departure]) -> List<Departure> {
+  departures.sorted_by(departure => (departure.heading, departure.pattern))
+}
+
+pub fn Treatment.flight_count(self) -> Int { @bees.sum(bee => bee.departures.size) }

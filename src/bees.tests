@@ -1,15 +1,23 @@
-fn flight(bee: Str, treatment: Str, heading: Angle, line: Int = 2) -> Flight {
-  Flight { bee: Name(bee), treatment: Name(treatment), heading, line }
+import ./angle { Angle }
+
+fn flight(bee: Str, treatment: Str, heading: Angle, pattern: Angle = 0, line: Int = 2) -> Flight {
+  Flight {
+    bee: Name(bee),
+    treatment: Name(treatment),
+    departure: Departure { heading, pattern },
+    line,
+  }
+}
+
+fn bee_with(key: Str, headings: [Angle]) -> Bee {
+  Bee { key, departures: headings.map(heading => Departure { heading, pattern: 0 }) }
 }
 
 test "a bee's flights are gathered, wherever they are and whatever case its name has" {
   rows = [flight("b", "uv", 7), flight("c", "green", 1), flight("a", "uv", 2), flight("B", "UV", 9)]
   expect into_treatments(rows) == [
-    Treatment { name: Name("green"), bees: [Bee { key: "c", headings: [1] }] },
-    Treatment {
-      name: Name("uv"),
-      bees: [Bee { key: "a", headings: [2] }, Bee { key: "b", headings: [7, 9] }],
-    },
+    Treatment { name: Name("green"), bees: [bee_with("c", [1])] },
+    Treatment { name: Name("uv"), bees: [bee_with("a", [2]), bee_with("b", [7, 9])] },
   ]
 }
 
@@ -23,10 +31,30 @@ test "a bee in two treatments is refused" {
   ]) fails BeeInTwoTreatments { first, second }
 }
 
+test "each heading keeps its pattern, and flights with one heading are put in a fixed order" {
+  rows = [
+    flight("a", "uv", 7, pattern: 3),
+    flight("a", "uv", 5, pattern: 9),
+    flight("a", "uv", 7, pattern: 1),
+  ]
+  departures = into_treatments(each(rows, rows.reversed()))[0].bees[0].departures
+  expect departures.map(departure => (departure.heading, departure.pattern))
+    == [(5, 9), (7, 1), (7, 3)]
+}
+
+test "the patterns have no say in how a treatment is spelled" {
+  rows = [flight("a", "UV", 7, pattern: each(0, 2)), flight("a", "uv", 7, pattern: 1)]
+  expect into_treatments(rows)[0].name.text == "UV"
+}
+
 type BeeNumber = Int where 0 <= it <= 5
 
-test "each bee and each flight is counted once, in any order" (rows: List<(BeeNumber, Angle)>) {
-  all = rows.map(((bee, heading)) => flight("bee {bee}", "treatment {bee % 2}", heading))
+test "each bee and each flight is counted once, in any order" (
+  rows: List<(BeeNumber, Angle, Angle)>,
+) {
+  all = rows.map(
+    ((bee, heading, pattern)) => flight("bee {bee}", "treatment {bee % 2}", heading, pattern)
+  )
   treatments = into_treatments(all)
   expect treatments.sum(treatment => treatment.bees.size) == Set.of(rows.map(row => row.0)).size
   expect treatments.sum(treatment => treatment.flight_count()) == rows.size
@@ -55,7 +83,13 @@ test "each bee has its own flights and treatment, however the names are spelled"
   var found = List<(Text, Text, List<Angle>)>()
   for treatment in into_treatments(all) {
     for bee in treatment.bees {
-      found.push((treatment.name.text.lower_ascii(), bee.key, bee.headings))
+      found.push(
+        (
+          treatment.name.text.lower_ascii(),
+          bee.key,
+          bee.departures.map(departure => departure.heading),
+        )
+      )
     }
   }
 

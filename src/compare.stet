@@ -20,7 +20,7 @@ pub data Side { name: Text, bee_count: Size, flight_count: Int }
 
 fn Side.of(treatment: Treatment) -> Side {
   claim result.name == treatment.name.text and result.bee_count == treatment.bees.size
-  claim result.flight_count == treatment.bees.sum(bee => bee.headings.size)
+  claim result.flight_count == treatment.bees.sum(bee => bee.departures.size)
 
   Side {
     name: treatment.name.text,

@@ -107,7 +107,9 @@ test "each pair is compared once" {
 // The plain version works from angles alone, since the dot product of two flights' profiles is
 // cos d + cos 2d, where d is the angle between them.
 fn likeness(a: Bee, b: Bee) -> F64 {
-  differences = a.headings.flat_map(x => b.headings.map(y => (F64(x - y) / 1e6).to_radians()))
+  differences = a.departures.flat_map(
+    x => b.departures.map(y => (F64(x.heading - y.heading) / 1e6).to_radians())
+  )
   math.sum_of(differences, d => d.cos() + (2.0 * d).cos()) / F64(differences.size)
 }
 

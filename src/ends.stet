@@ -12,16 +12,18 @@ pub fn count(bees: [Bee], direction: Angle) -> End {
 
   var weight = 0.0
   for bee in bees {
-    weight += F64(bee_halves(bee, direction)) / F64(2 * bee.headings.size)
+    weight += F64(bee_halves(bee, direction)) / F64(2 * bee.departures.size)
   }
 
   End { direction, weight, favoring: bees.count(bee => favors(bee, direction)) }
 }
 
-fn favors(bee: Bee, end: Angle) -> Bool { bee_halves(bee, end) > bee.headings.size }
+fn favors(bee: Bee, end: Angle) -> Bool { bee_halves(bee, end) > bee.departures.size }
 
 // Flights are counted in halves, so that no rounding can tip a bee that's evenly split.
-fn bee_halves(bee: Bee, end: Angle) -> Int { bee.headings.sum(heading => halves(heading, end)) }
+fn bee_halves(bee: Bee, end: Angle) -> Int {
+  bee.departures.sum(departure => halves(departure.heading, end))
+}
 
 fn halves(heading: Angle, end: Angle) -> Int {
   // A flight belongs to the nearer end, and one that's as near to both counts half to each.
@@ -36,9 +38,11 @@ spec fn apart(a: Int, b: Int) -> Int { min((a - b).abs(), angle.full_turn - (a -
 
 // The two ends have all of a bee between them, so it can't favor both.
 pub proof fn ends_share_the_whole_bee(bee: Bee, end: Angle) {
-  claim bee_halves(bee, end) + bee_halves(bee, angle.opposite(end)) == 2 * bee.headings.size
+  claim bee_halves(bee, end) + bee_halves(bee, angle.opposite(end)) == 2 * bee.departures.size
   claim not (favors(bee, end) and favors(bee, angle.opposite(end)))
 }
+
+spec fn headings_of(bee: Bee) -> [Angle] { bee.departures.map(departure => departure.heading) }
 
 spec fn repeated(headings: [Angle], times: Int) -> [Angle] {
   if times <= 0 { [] } else { repeated(headings, times - 1) + headings }
@@ -46,12 +50,12 @@ spec fn repeated(headings: [Angle], times: Int) -> [Angle] {
 
 // A bee that repeats all its flights, in any order, has the same share at an end and the same vote.
 pub proof fn repeats_change_nothing(bee: Bee, busy: Bee, times: Int, end: Angle) {
-  require times >= 1, is_permutation(busy.headings, repeated(bee.headings, times))
+  require times >= 1, is_permutation(headings_of(busy), repeated(headings_of(bee), times))
 
-  claim bee_halves(busy, end) * bee.headings.size == bee_halves(bee, end) * busy.headings.size
+  claim bee_halves(busy, end) * bee.departures.size == bee_halves(bee, end) * busy.departures.size
   claim favors(busy, end) == favors(bee, end)
 
-  repeats_multiply(bee.headings, times, end)
+  repeats_multiply(headings_of(bee), times, end)
 }
 
 proof fn repeats_multiply(headings: [Angle], times: Int, end: Angle) {

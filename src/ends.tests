@@ -24,8 +24,10 @@ test "a bee that repeats all its flights changes no count" (
   repeats: u8,
   direction: Angle,
 ) {
-  headings = List.filled(Int(repeats) + 1, one.headings).flat_map(flights => flights).sorted()
-  expect count([Bee { ..one, headings }] + others, direction) == count([one] + others, direction)
+  departures = List.filled(Int(repeats) + 1, one.departures)
+    .flat_map(flights => flights)
+    .sorted_by(departure => departure.heading)
+  expect count([Bee { ..one, departures }] + others, direction) == count([one] + others, direction)
 }
 
 test "with no bees that favor an end, p is 1" { expect sign_test(0, 0) == 1.0 }

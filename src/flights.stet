@@ -3,12 +3,18 @@ import csv
 import unicode
 import ./angle { Angle }
 
-pub data Flight {
-  bee: Name,
-  treatment: Name,
-  heading: Angle,  // This is relative to the pattern.
-  line: Int,
+pub data Flight { bee: Name, treatment: Name, departure: Departure, line: Int }
+
+// How a flight left the arena. `heading` is measured from the pattern, and `pattern` from the room.
+pub data Departure { heading: Angle, pattern: Angle }
+
+pub fn Departure.new(exit: Angle, pattern: Angle) -> Departure {
+  claim result.exit() == exit and result.pattern == pattern
+
+  Departure { heading: angle.heading(exit, pattern), pattern }
 }
+
+pub fn Departure.exit(self) -> Angle { angle.wrap(@pattern + @heading) }
 
 // Names are typed by hand, so they're compared by a key that ignores their case.
 pub data Name { text: Text, key: Text }
@@ -173,7 +179,7 @@ fn read_flight(reader: csv.Reader, names: [Text]) -> Flight {
   Flight {
     bee: Name(read_cell(reader, names, "bee")),
     treatment: Name(read_cell(reader, names, "treatment")),
-    heading: angle.heading(
+    departure: Departure(
       exit: read_angle(reader, names, "exit"),
       pattern: read_angle(reader, names, "pattern"),
     ),
@@ -229,5 +235,6 @@ spec fn Flight.is_read_from(self, row: [List<u8>], names: [Text]) -> Bool {
     and cell_of(row, names, "treatment") == @treatment.text
     and angle_of(row, names, "exit") is some(exit)
     and angle_of(row, names, "pattern") is some(pattern)
-    and @heading == (exit - pattern).floor_mod(angle.full_turn)
+    and @departure.pattern == pattern
+    and @departure.heading == (exit - pattern).floor_mod(angle.full_turn)
 }

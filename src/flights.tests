@@ -15,8 +15,14 @@ test "a table is read however a spreadsheet saved it" {
     "bee\ttreatment\tpattern\texit\nB1\tUV\t-10\t380\n",
     "\u{feff}Exit, Pattern ,note,BEE,treatment\r\n 20 ,350,\"slow, tired\", B1 ,UV\r\n,,,,\r\n\r\n",
   )
-  expect parse(input)
-    == [Flight { bee: Name("B1"), treatment: Name("UV"), heading: 30 * angle.degree, line: 2 }]
+  expect parse(input) == [
+    Flight {
+      bee: Name("B1"),
+      treatment: Name("UV"),
+      departure: Departure { heading: 30 * angle.degree, pattern: 350 * angle.degree },
+      line: 2,
+    },
+  ]
 }
 
 test "other columns are ignored, whatever their names" {
@@ -109,7 +115,10 @@ fn untidy_table(seed: u32, count: Int, bad_flight: Int?) -> (Text, List<Flight>)
     flights.push(Flight {
       bee: Name(bee),
       treatment: Name(treatment),
-      heading: (exit - pattern).floor_mod(360) * angle.degree,
+      departure: Departure {
+        heading: (exit - pattern).floor_mod(360) * angle.degree,
+        pattern: pattern.floor_mod(360) * angle.degree,
+      },
       line: text.count("\n") + 1,
     })
 

@@ -2,7 +2,9 @@ import big { Integer }
 import math
 import random
 import ./flights { Name }
-import ./samples { Colony, bee, one_flight_each, plain_sign_test, ways_to_choose }
+import ./samples {
+  Colony, bee, headings_of, one_flight_each, plain_sign_test, ways_to_choose, with_headings,
+}
 
 const usual = Shuffling { count: 9999, seed: 1 }
 
@@ -111,7 +113,7 @@ fn bees_around_a_line(edit rng: random.Rng) -> List<Bee> {
 
 // The plain version: the share of a bee that's at this end, going by each flight's cosine.
 fn plain_share(one: Bee, end: Angle) -> F64 {
-  cosines = one.headings.map(heading => (F64(heading - end) / 1e6).to_radians().cos())
+  cosines = headings_of(one).map(heading => (F64(heading - end) / 1e6).to_radians().cos())
   math.sum_of(cosines, cosine => if cosine.abs() < 1e-12 {
     0.5
   } else if cosine > 0.0 {
@@ -161,7 +163,7 @@ fn ends_named(reversed: F64) -> List<Bool> {
   sections = List.filled_by(300, _ => {
     var bees = colony.draw(edit rng)
     for edit one in bees {
-      if rng.chance(reversed) { one.headings = one.headings.map(angle.opposite) }
+      if rng.chance(reversed) { one = with_headings(headings_of(one).map(angle.opposite)) }
     }
 
     section_of(bees)
@@ -314,7 +316,7 @@ test "a name in a caution can't control the terminal, or start a line" {
 }
 
 fn mean_flights(treatment: Treatment) -> F64 {
-  F64(treatment.bees.flat_map(one => one.headings).size) / F64(treatment.bees.size)
+  F64(treatment.bees.flat_map(one => one.departures).size) / F64(treatment.bees.size)
 }
 
 test "under the table are cautions for just the doubtful differences, in its order" (seed: u32) {

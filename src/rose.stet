@@ -45,8 +45,8 @@ fn sector_of(direction: Angle) -> Sector {
 fn sector_weights(bees: [Bee]) -> List<F64> {
   var weights = List.filled(sector_count, 0.0)
   for bee in bees {
-    for sector, headings in bee.headings.group_by(sector_of) {
-      weights[sector] += F64(headings.size) / F64(bee.headings.size)
+    for sector, inside in bee.departures.group_by(departure => sector_of(departure.heading)) {
+      weights[sector] += F64(inside.size) / F64(bee.departures.size)
     }
   }
 

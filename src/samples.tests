@@ -1,12 +1,20 @@
 // Bees and plain versions for the tests of several modules.
 import big { Integer }
 import random
-import ./angle
+import ./angle { Angle }
 import ./bees { Bee }
+import ./flights { Departure }
 
 pub fn bee(degrees: [Int]) -> Bee {
-  Bee { key: "", headings: degrees.map(heading => angle.wrap(heading * angle.degree)) }
+  with_headings(degrees.map(heading => angle.wrap(heading * angle.degree)))
 }
+
+// A bee that always had the pattern at 0°.
+pub fn with_headings(headings: [Angle]) -> Bee {
+  Bee { key: "", departures: headings.map(heading => Departure { heading, pattern: 0 }) }
+}
+
+pub fn headings_of(one: Bee) -> List<Angle> { one.departures.map(departure => departure.heading) }
 
 pub fn one_flight_each(degrees: [Int]) -> List<Bee> { degrees.map(heading => bee([heading])) }
 
@@ -29,7 +37,7 @@ pub fn Colony.draw(self, edit rng: random.Rng) -> List<Bee> {
       angle.from_radians((own + flip + @within_bee * rng.normal()).to_radians())
     })
 
-    Bee { key: "", headings }
+    with_headings(headings)
   })
 }
 

@@ -1,7 +1,7 @@
 import math
 import random
 import ./angle { degree }
-import ./samples { Colony, bee, one_flight_each }
+import ./samples { Colony, bee, headings_of, one_flight_each, with_headings }
 
 fn verdict(bees: [Bee]) -> (Model, Int)? {
   summarize(bees, 0.05).preference.map(found => (found.model, found.mean))
@@ -27,7 +27,7 @@ test "a line is found in any direction, whether the ends differ by bee or by fli
   by_bee = offsets.flat_map(offset => [bee([offset]), bee([offset + 180])])
   by_flight = offsets.map(offset => bee([offset, offset + 180]))
   bees = each(by_bee, by_flight)
-    .map(one => Bee { ..one, headings: one.headings.map(heading => angle.wrap(heading + axis)) })
+    .map(one => with_headings(headings_of(one).map(heading => angle.wrap(heading + axis))))
   expect verdict(bees) == (Model.two_ended, axis % (180 * degree))
 }
 
@@ -61,7 +61,8 @@ test "a bee that repeats its flights changes nothing" (seed: u32, repeats: u8) {
   var rng = random.new(seed)
   var bees = Colony { bees: 8, flights: 3, between_bees: 40.0, within_bee: 30.0 }.draw(edit rng)
   before = summarize(bees, 0.05)
-  bees[0].headings = List.filled(Int(repeats) + 1, bees[0].headings).flat_map(flights => flights)
+  bees[0].departures =
+    List.filled(Int(repeats) + 1, bees[0].departures).flat_map(flights => flights)
   after = summarize(bees, 0.05)
 
   expect after.preference == before.preference
@@ -198,9 +199,8 @@ test "of the arcs that a weak preference does give, more than one in twenty miss
 // The plain version, from angles alone: Student's t for the bees' components across a direction.
 fn t_across(bees: [Bee], model: Model, direction: Angle) -> F64 {
   across = bees.map(one => {
-    sines = one.headings.map(
-      heading => (F64(model.ends * (heading - direction)) / 1e6).to_radians().sin()
-    )
+    sines = headings_of(one)
+      .map(heading => (F64(model.ends * (heading - direction)) / 1e6).to_radians().sin())
     math.sum(sines) / F64(sines.size)
   })
 

@@ -17,7 +17,8 @@ pub const rounding_noise = 1e-9
 // Returns the mean of the bee's flights, which is shorter the more they differ. The statistics see
 // nothing else of a bee, so its number of flights can't add to its weight.
 pub fn Model.bee_vector(self, bee: Bee) -> Vector {
-  mean = vector.mean(bee.headings.map(heading => vector.unit(angle.wrap(heading * @ends))))
+  mean =
+    vector.mean(bee.departures.map(departure => vector.unit(angle.wrap(departure.heading * @ends))))
 
   // Bees with the same rounding error would otherwise seem to agree on a direction.
   if mean.length() < rounding_noise { vector.zero } else { mean }
@@ -25,8 +26,9 @@ pub fn Model.bee_vector(self, bee: Bee) -> Vector {
 
 // True if each flight of one bee goes the same way as the other's, or just the opposite way.
 pub spec fn fly_same_lines(a: Bee, b: Bee) -> Bool {
-  a.headings.size == b.headings.size
-    and every i, heading in a.headings { (heading - b.headings[i]) % (180 * angle.degree) == 0 }
+  a.departures.size == b.departures.size and every i, departure in a.departures {
+    (departure.heading - b.departures[i].heading) % (180 * angle.degree) == 0
+  }
 }
 
 pub proof fn opposite_flights_agree(a: Bee, b: Bee) {
@@ -34,7 +36,9 @@ pub proof fn opposite_flights_agree(a: Bee, b: Bee) {
 
   claim identical(Model.two_ended.bee_vector(a), Model.two_ended.bee_vector(b))
 
-  prove every i, heading in a.headings { angle.wrap(heading * 2) == angle.wrap(b.headings[i] * 2) }
+  prove every i, departure in a.departures {
+    angle.wrap(departure.heading * 2) == angle.wrap(b.departures[i].heading * 2)
+  }
 }
 
 // If the headings have no spread at all, `concentration` and `log_likelihood` are infinite.

@@ -1,4 +1,4 @@
-import ./samples { bee, one_flight_each }
+import ./samples { bee, headings_of, one_flight_each }
 
 fn fit_bees(model: Model, bees: [Bee]) -> Fit {
   fit(bees.map(each_bee => model.bee_vector(each_bee)))
@@ -14,11 +14,11 @@ fn plain_log_likelihood(model: Model, bees: [Bee], mean: F64, concentration: F64
   area = step
     * math.sum(List.filled_by(2000, i => log_height(model, concentration, step * F64(i)).exp()))
   math.sum_of(bees, each_bee => {
-    total = math.sum_of(each_bee.headings, heading => {
+    total = math.sum_of(headings_of(each_bee), heading => {
       log_height(model, concentration, (F64(heading) / 1e6 - mean).to_radians())
     })
 
-    total / F64(each_bee.headings.size) - area.ln()
+    total / F64(each_bee.departures.size) - area.ln()
   })
 }
 

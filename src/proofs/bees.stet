@@ -6,21 +6,23 @@ proof fn treatment_has_whole_bee(flights: [Flight], treatment_key: Text, bee_key
     flight.bee.key != bee_key or flight.treatment.key == treatment_key
   }
 
-  claim headings_of(flights.filter(flight => flight.treatment.key == treatment_key), bee_key)
-    == headings_of(flights, bee_key)
+  claim departures_of(flights.filter(flight => flight.treatment.key == treatment_key), bee_key)
+    == departures_of(flights, bee_key)
 }
 
-proof fn order_keeps_headings(a: [Flight], b: [Flight], bee_key: Text) {
+proof fn order_keeps_departures(a: [Flight], b: [Flight], bee_key: Text) {
   require is_permutation(a, b)
-  claim is_permutation(headings_of(a, bee_key), headings_of(b, bee_key))
+  claim is_permutation(departures_of(a, bee_key), departures_of(b, bee_key))
 }
 
 proof fn order_keeps_treatment(treatment: Treatment, a: [Flight], b: [Flight]) {
   require is_permutation(a, b), treatment.is_drawn_from(a)
   claim treatment.is_drawn_from(b)
 
-  prove every bee in treatment.bees { is_permutation(bee.headings, headings_of(b, bee.key)) } by {
-    order_keeps_headings(a, b, bee.key)
+  prove every bee in treatment.bees {
+    is_permutation(bee.departures, departures_of(b, bee.key))
+  } by {
+    order_keeps_departures(a, b, bee.key)
   }
 }
 
