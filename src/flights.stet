@@ -16,6 +16,30 @@ pub fn Departure.new(exit: Angle, pattern: Angle) -> Departure {
 
 pub fn Departure.exit(self) -> Angle { angle.wrap(@pattern + @heading) }
 
+// What headings are measured from.
+pub type Origin = pattern | room
+
+// From the room, the flights are those that the table would have if every pattern were 0.
+pub fn measured_from(origin: Origin, take flights: List<Flight>) -> List<Flight> {
+  claim if origin == :pattern { result == flights }
+  claim if origin == :room {
+    result.size == flights.size and every i, flight in flights {
+      result[i] == Flight {
+        ..flight,
+        departure: Departure { heading: flight.departure.exit(), pattern: 0 },
+      }
+    }
+  }
+
+  if origin == :room {
+    for edit flight in flights {
+      flight.departure = Departure(flight.departure.exit(), pattern: 0)
+    }
+  }
+
+  flights
+}
+
 // Names are typed by hand, so they're compared by a key that ignores their case.
 pub data Name { text: Text, key: Text }
 

@@ -13,32 +13,32 @@ import ./summary
 // it reads standard input.
 data Options {
   file: cli.FileOrDash?,
+  from: flights.Origin = :pattern,        // what headings are measured from
   alpha: summary.Alpha = 0.05,            // the significance level
   shuffles: compare.ShuffleCount = 9999,  // how many shuffles compare each pair of treatments
   seed: Int = 1,                          // the seed for those shuffles
 }
 
-Options is cli.Cli { file as "FILE", alpha as "--alpha LEVEL" }
+Options is cli.Cli { file as "FILE", from as "--from", alpha as "--alpha LEVEL" }
 
 fn read_input(file: cli.FileOrDash?) -> List<u8> { io.reader_or_stdin(file?.path()).read_all() }
 
 fn analyze(input: [u8], options: Options) -> Text {
-  // The report is about all of the input's flights, and uses the level that was asked for.
-  claim before report.write(treatments, alpha, _) {
-    alpha == options.alpha and any flights.parse(parsed) returned all {
-      parsed == input and bees.is_grouping_of(treatments, all)
+  // The report is about all of the input's flights, and uses the origin and level that were asked
+  // for.
+  claim before report.write(treatments, alpha, _, origin) {
+    alpha == options.alpha and origin == options.from and any flights.parse(parsed) returned all {
+      parsed == input and bees.is_grouping_of(treatments, flights.measured_from(options.from, all))
     }
   }
 
   claim if succeeds {
-    last report.write(_, _, _) returned written and result == written
+    last report.write(_, _, _, _) returned written and result == written
   }
 
-  treatments = bees.into_treatments(flights.parse(input))
-  report.write(treatments, options.alpha, compare.Shuffling {
-    count: options.shuffles,
-    seed: options.seed,
-  })
+  treatments = bees.into_treatments(flights.measured_from(options.from, flights.parse(input)))
+  shuffling = compare.Shuffling { count: options.shuffles, seed: options.seed }
+  report.write(treatments, options.alpha, shuffling, options.from)
 }
 
 // Prints the message on standard error, with any control characters escaped, and returns the code.

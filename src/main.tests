@@ -37,6 +37,31 @@ test "--shuffles and --seed reach the comparison" with scenarios {
   })
 }
 
+test "--from chooses the pattern or the room, and nothing else" with scenarios {
+  input = header + "a,uv,0,190\nb,uv,90,200\nc,uv,180,210\nd,uv,270,200\n"
+  with_tool(() => {
+    usual = run_command("", input: input)
+    expect usual.stdout.starts_with("Headings are measured from the pattern. Significance")
+    expect usual.stdout.contains("No significant preference.")
+    expect run_command("--from pattern", input: input) == usual
+
+    from_room = run_command("--from room", input: input).stdout
+    expect from_room.starts_with("Headings are measured from the room. Significance")
+    expect from_room.contains("Mean heading: 200.0°.")
+
+    wrong = run_command("--from sky", input: input)
+    expect wrong.exit_code == 2 and wrong.stdout == "" and wrong.stderr.contains("--from")
+  })
+}
+
+test "from the room, the pattern's cells still have to be angles" with scenarios {
+  with_tool(() => {
+    expect run_command("--from room", input: header + "a,uv,,10\n")
+      == CommandResult { exit_code: 1, stderr: "headings: line 2: pattern is empty\n" }
+    expect run_command("--from room", input: header + "a,uv,up,10\n").exit_code == 1
+  })
+}
+
 test "a mistake in the table exits with 1, and prints no results" with scenarios {
   with_tool(() => {
     expect run_command("", input: header + "a,uv,0,10\nb,uv,0,\n")
@@ -123,6 +148,17 @@ test "the order of the rows changes nothing" (seed: u32) {
   before = report_for(rows)
   rng.shuffle(edit rows)
   expect report_for(rows) == before
+}
+
+fn report_from_room(rows: [Row]) -> Text {
+  analyze(table_for(rows), Options { file: none, from: :room, shuffles: 199 })
+}
+
+test "the report from the room is that of a table whose patterns are all 0" (seed: u32) {
+  var rng = random.new(seed)
+  rows = experiment(edit rng).map(row => Row { ..row, exit: row.exit - row.pattern })
+  expect report_from_room(rows) == report_for(rows.map(row => Row { ..row, pattern: 0 }))
+    .replace("measured from the pattern", "measured from the room")
 }
 
 fn without_cautions(text: Str) -> List<Str> {

@@ -5,11 +5,17 @@ import ./angle { Angle }
 import ./bees { Bee, Treatment }
 import ./compare { Comparison, Shuffling }
 import ./ends
+import ./flights { Origin }
 import ./rose
 import ./summary { Alpha, Arc, Preference, Summary }
 import ./von_mises { Model }
 
-pub fn write(treatments: [Treatment], alpha: Alpha, shuffling: Shuffling) -> Text {
+pub fn write(
+  treatments: [Treatment],
+  alpha: Alpha,
+  shuffling: Shuffling,
+  origin: Origin = :pattern,
+) -> Text {
   // Wherever it is in the report, an angle is written or marked only for a significant preference.
   claim before degrees(_) {
     last summary.summarize(_, _) returned found and found.is_significant(alpha)
@@ -31,7 +37,7 @@ pub fn write(treatments: [Treatment], alpha: Alpha, shuffling: Shuffling) -> Tex
   // Each treatment has its section, at the level that was asked for.
   claim every treatment in treatments { result.contains(treatment_section(treatment, alpha)) }
 
-  heading = "Headings are measured from the pattern. Significance level: {alpha}.\n"
+  heading = "Headings are measured from the {origin.name}. Significance level: {alpha}.\n"
     + "In a rose, a petal's area shows its share of the bees, and M marks a mean heading.\n"
   var sections = treatments.map(treatment => treatment_section(treatment, alpha))
   if treatments.size > 1 {

@@ -1,4 +1,4 @@
-// Draws a rose diagram in text. The pattern's direction is at the top, and angles grow clockwise.
+// Draws a rose diagram in text. A heading of 0° is at the top, and angles grow clockwise.
 import unicode
 import ./angle { Angle }
 import ./bees { Bee }
