@@ -131,7 +131,16 @@ test "adding full turns to any angles changes nothing" (seed: u32) {
   expect report_for(turned) == report_for(rows)
 }
 
-test "turning the pattern and the exit together changes nothing" (seed: u32) {
+fn without_room_lines(text: Str) -> Text {
+  text.lines()
+      .filter(line => not line.starts_with("  Caution: the bees favor part of the room"))
+      .join("\n")
+    + "\n"
+}
+
+test "turning a flight's pattern and exit together changes only the lines about the room" (
+  seed: u32,
+) {
   var rng = random.new(seed)
   rows = experiment(edit rng)
   turned = rows.map(row => {
@@ -139,7 +148,7 @@ test "turning the pattern and the exit together changes nothing" (seed: u32) {
     Row { ..row, pattern: row.pattern + turn, exit: row.exit + turn }
   })
 
-  expect report_for(turned) == report_for(rows)
+  expect without_room_lines(report_for(turned)) == without_room_lines(report_for(rows))
 }
 
 test "the order of the rows changes nothing" (seed: u32) {
@@ -161,13 +170,14 @@ test "the report from the room is that of a table whose patterns are all 0" (see
     .replace("measured from the pattern", "measured from the room")
 }
 
-fn without_cautions(text: Str) -> List<Str> {
-  text.lines().filter(line => not line.starts_with("  Caution: "))
+fn without_flight_cautions(text: Str) -> List<Str> {
+  text.lines().filter(line => not line.contains(" may differ only in flights per bee "))
 }
 
 // Flights are counted in the titles, and in the cautions about flights per bee.
 fn without_flight_counts(text: Str) -> List<Str> {
-  without_cautions(text).map(line => if line.contains(": n = ") { line.cut('(').0 } else { line })
+  without_flight_cautions(text)
+    .map(line => if line.contains(": n = ") { line.cut('(').0 } else { line })
 }
 
 test "a bee that flies everything three times changes only the count of flights" (seed: u32) {
@@ -248,7 +258,7 @@ data PrintedPair { first: Text, second: Text, p_value: F64, adjusted: F64, is_di
 
 // A row's words are: first, "vs", second, perhaps "all", splits, p, adjusted p and the result.
 fn printed_pairs(output: Str) -> List<PrintedPair> {
-  without_cautions(output).filter(line => line.contains(" vs ")).map(line => {
+  without_flight_cautions(output).filter(line => line.contains(" vs ")).map(line => {
     words = line.words().filter(word => word != "all")
     numbers = words[3..6].map(word => word.to_float() else panic("these are numbers"))
     PrintedPair {

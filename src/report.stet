@@ -6,6 +6,7 @@ import ./bees { Bee, Treatment }
 import ./compare { Comparison, Shuffling }
 import ./ends
 import ./flights { Origin }
+import ./room
 import ./rose
 import ./summary { Alpha, Arc, Preference, Summary }
 import ./von_mises { Model }
@@ -35,11 +36,13 @@ pub fn write(
   }
 
   // Each treatment has its section, at the level that was asked for.
-  claim every treatment in treatments { result.contains(treatment_section(treatment, alpha)) }
+  claim every treatment in treatments {
+    result.contains(treatment_section(treatment, alpha, origin))
+  }
 
   heading = "Headings are measured from the {origin.name}. Significance level: {alpha}.\n"
     + "In a rose, a petal's area shows its share of the bees, and M marks a mean heading.\n"
-  var sections = treatments.map(treatment => treatment_section(treatment, alpha))
+  var sections = treatments.map(treatment => treatment_section(treatment, alpha, origin))
   if treatments.size > 1 {
     sections.push(comparison_section(compare.all_pairs(treatments, shuffling), alpha, shuffling))
   }
@@ -47,12 +50,13 @@ pub fn write(
   ([heading] + sections).join("\n")
 }
 
-fn treatment_section(treatment: Treatment, alpha: Alpha) -> Text {
+fn treatment_section(treatment: Treatment, alpha: Alpha, origin: Origin) -> Text {
   spec summarized = summary.summarize(treatment.bees, alpha)
   claim if not summarized.is_significant(alpha) {
     result
       == title(treatment)
         + indent("No significant preference.\n")
+        + indent(if origin == :pattern { pull_line(treatment.bees, alpha) } else { "" })
         + "\n"
         + indent(model_table(summarized, treatment.bees.size))
         + "\n"
@@ -62,6 +66,7 @@ fn treatment_section(treatment: Treatment, alpha: Alpha) -> Text {
   found = summary.summarize(treatment.bees, alpha)
   title(treatment)
     + indent(verdict(found.preference, alpha) + ends_line(treatment.bees, found.preference, alpha))
+    + indent(if origin == :pattern { pull_line(treatment.bees, alpha) } else { "" })
     + "\n"
     + indent(model_table(found, treatment.bees.size))
     + "\n"
@@ -133,6 +138,15 @@ fn ends_line(bees: [Bee], preference: Preference?, alpha: Alpha) -> Text {
 
   counts = "{first.weight.to_fixed(2)} and {second.weight.to_fixed(2)}"
   "Bees at each end: {counts}. {finding} ({p_in_words(p_value)}).\n"
+}
+
+fn pull_line(bees: [Bee], alpha: Alpha) -> Text {
+  p_value = room.pull_p_value(bees)
+  if p_value <= alpha {
+    "Caution: the bees favor part of the room ({p_in_words(p_value)}). See --from room.\n"
+  } else {
+    ""
+  }
 }
 
 fn model_table(found: Summary, bee_count: Int) -> Text {

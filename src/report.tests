@@ -3,13 +3,14 @@ import math
 import random
 import ./flights { Name }
 import ./samples {
-  Colony, bee, headings_of, one_flight_each, plain_sign_test, ways_to_choose, with_headings,
+  Colony, bee, bee_from, bees_in_a_room, plain_link, headings_of, one_flight_each, plain_sign_test,
+  ways_to_choose, with_headings,
 }
 
 const usual = Shuffling { count: 9999, seed: 1 }
 
 fn section_of(bees: [Bee], alpha: Alpha = 0.05) -> Text {
-  treatment_section(Treatment { name: Name("uv"), bees }, alpha)
+  treatment_section(Treatment { name: Name("uv"), bees }, alpha, :pattern)
 }
 
 fn section(headings: [Int]) -> Text { section_of(one_flight_each(headings)) }
@@ -179,6 +180,52 @@ test "a few stray bees rarely read like an even line, or an even line like a fav
   even = ends_named(0.5)
   expect strays.size > 150 and strays.count(is_named => not is_named) <= 26
   expect even.size > 290 and even.count(is_named => is_named) <= 26
+}
+
+test "bees that fly to one spot get a caution about the room, even with no preference" {
+  bees = [
+    bee_from([(0, 207), (90, 251), (180, 222), (270, 222)]),
+    bee_from([(0, 213), (90, 208), (180, 214)]),
+    bee_from([(270, 200), (0, 186), (90, 183), (180, 178)]),
+    bee_from([(270, 207), (0, 213), (90, 235), (180, 212)]),
+    bee_from([(270, 208), (0, 216), (90, 202), (180, 164), (270, 224)]),
+    bee_from([(0, 193), (90, 207), (180, 197), (270, 262)]),
+    bee_from([(0, 226), (90, 211), (180, 179), (270, 221)]),
+  ]
+  expect section_of(bees).starts_with("""
+    uv: n = 7 bees (28 flights)
+      No significant preference.
+      Caution: the bees favor part of the room (p = 0.0003). See --from room.
+
+      model
+    """)
+}
+
+test "a line in the room draws a caution too" {
+  bees =
+    List.filled(8, bee_from([0, 90, 180, 270].flat_map(pattern => [(pattern, 20), (pattern, 200)])))
+  expect section_of(bees).contains("Caution: the bees favor part of the room (p < 0.0001).")
+}
+
+test "the caution about the room comes just if the plain version's smaller p is at most the level" (
+  seed: u32,
+) {
+  var rng = random.new(seed)
+  bees = bees_in_a_room(edit rng)
+  p_values = [1, 2].map(ends => {
+    summary.doubled_p_value(plain_link(bees, ends, one => one.heading, one => one.pattern))
+  })
+
+  p_value = room.pull_p_value(bees)
+  expect p_value.is_near(min(p_values[0], p_values[1]), 1e-9)
+
+  caution = "  Caution: the bees favor part of the room ({p_in_words(p_value)}). See --from room.\n"
+  for level in [0.05, 0.999, p_value, p_value.nextafter(0.0)] {
+    alpha = Alpha.of(level) else continue
+    text = section_of(bees, alpha)
+    expect text.contains("part of the room") == (p_value <= alpha)
+    expect text.contains(caution + "\n  model") == (p_value <= alpha)
+  }
 }
 
 test "an arc that can't be determined is said to be so" {

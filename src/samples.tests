@@ -1,9 +1,11 @@
 // Bees and plain versions for the tests of several modules.
 import big { Integer }
+import math
 import random
 import ./angle { Angle }
 import ./bees { Bee }
 import ./flights { Departure }
+import ./vector { Vector }
 
 pub fn bee(degrees: [Int]) -> Bee {
   with_headings(degrees.map(heading => angle.wrap(heading * angle.degree)))
@@ -12,6 +14,15 @@ pub fn bee(degrees: [Int]) -> Bee {
 // A bee that always had the pattern at 0°.
 pub fn with_headings(headings: [Angle]) -> Bee {
   Bee { key: "", departures: headings.map(heading => Departure { heading, pattern: 0 }) }
+}
+
+// Each flight is its pattern and its exit, in degrees.
+pub fn bee_from(flights: [(Int, Int)]) -> Bee {
+  departures = flights.map(((pattern, exit)) => {
+    Departure(angle.wrap(exit * angle.degree), angle.wrap(pattern * angle.degree))
+  })
+
+  Bee { key: "", departures }
 }
 
 pub fn headings_of(one: Bee) -> List<Angle> { one.departures.map(departure => departure.heading) }
@@ -39,6 +50,65 @@ pub fn Colony.draw(self, edit rng: random.Rng) -> List<Bee> {
 
     with_headings(headings)
   })
+}
+
+// Some flights follow the pattern, and the others go to a spot in the room. The seed chooses how
+// many, and whether either has two ends. With few patterns and little scatter, many angles tie.
+pub fn bees_in_a_room(edit rng: random.Rng) -> List<Bee> {
+  step = [0, 10, 45, 90, 120, 180][rng.below(6)]
+  patterns = List.filled_by(rng.between(2, 4), i => 10 + i * step)
+  to_room = [0.0, 0.3, 0.7, 1.0][rng.below(4)]
+  scatter = [0, 1, 20, 60][rng.below(4)]
+  (heading, spot) = (15 * rng.below(24), 15 * rng.below(24))
+  (pattern_ends, room_ends) = (rng.between(1, 2), rng.between(1, 2))
+  most_flights = rng.between(1, 5)
+  List.filled_by(rng.between(1, 16), _ => {
+    bee_from(List.filled_by(rng.between(1, most_flights), _ => {
+      pattern = patterns[rng.below(patterns.size)]
+      aim = if rng.chance(to_room) {
+        spot + 180 * rng.below(room_ends)
+      } else {
+        pattern + heading + 180 * rng.below(pattern_ends)
+      }
+
+      (pattern, aim + rng.between(-scatter, scatter))
+    }))
+  })
+}
+
+fn mean_over(one: Bee, value: fn(Departure) -> F64) -> F64 {
+  math.sum_of(one.departures, value) / F64(one.departures.size)
+}
+
+// The link in its plain form, with no complex numbers: with the brackets multiplied out, it's made
+// of the cosines and sines of sums of two angles, which are in microdegrees.
+pub fn plain_link(
+  bees: [Bee],
+  ends: Int,
+  first: fn(Departure) -> Int,
+  second: fn(Departure) -> Int,
+) -> List<Vector> {
+  n = F64(bees.size)
+  parts = [0.0, math.pi / 2.0].map(phase => {
+    own = bees.map(one => mean_over(one, a => wave(ends * (first(a) + second(a)), phase)))
+    across = bees.map(one => bees.map(other => {
+      mean_over(one, a => mean_over(other, b => wave(ends * (first(a) + second(b)), phase)))
+    }))
+
+    overall = math.sum_of(across, row => math.sum(row)) / (n * n)
+    List.filled_by(bees.size, i => {
+      own[i] - math.sum(across[i]) / n - math.sum_of(across, row => row[i]) / n + overall
+    })
+  })
+
+  List.filled_by(bees.size, i => {
+    (x, y) = (parts[0][i], parts[1][i])
+    if x.hypot(y) < 1e-9 { Vector { x: 0.0, y: 0.0 } } else { Vector { x, y } }
+  })
+}
+
+fn wave(microdegrees: Int, phase: F64) -> F64 {
+  ((F64(microdegrees) / 1e6).to_radians() - phase).cos()
 }
 
 // Holm's correction in its plain form, with no sorting: a pair is different if Bonferroni's test

@@ -68,12 +68,14 @@ fn bee_vectors(bees: [Bee], model: Model) -> List<Vector> {
   bees.map(bee => model.bee_vector(bee))
 }
 
-// Either of two tests can find a preference, so each p-value is doubled (Bonferroni's correction).
 fn weigh(vectors: [Vector]) -> Evidence {
   claim if vectors.size < 2 { result.p_value == 1.0 }
 
-  Evidence { fit: von_mises.fit(vectors), p_value: min(2.0 * rayleigh.p_value(vectors), 1.0) }
+  Evidence { fit: von_mises.fit(vectors), p_value: doubled_p_value(vectors) }
 }
+
+// Either of two models can give a finding, so each p-value is doubled (Bonferroni's correction).
+pub fn doubled_p_value(vectors: [Vector]) -> F64 { min(2.0 * rayleigh.p_value(vectors), 1.0) }
 
 // Both models have two parameters, so their likelihoods can be compared as they are. Identical
 // headings fit both infinitely well, and that tie goes to the single direction.

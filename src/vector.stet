@@ -18,6 +18,13 @@ pub fn mean(vectors: [Vector]) -> Vector {
   Vector { x: math.sum_of(vectors, v => v.x) / count, y: math.sum_of(vectors, v => v.y) / count }
 }
 
+pub fn Vector.minus(self, other: Vector) -> Vector { Vector { x: @x - other.x, y: @y - other.y } }
+
+// Multiplies them as complex numbers, which adds their directions.
+pub fn Vector.times(self, other: Vector) -> Vector {
+  Vector { x: @x * other.x - @y * other.y, y: @x * other.y + @y * other.x }
+}
+
 pub fn Vector.squared_length(self) -> F64 { @x * @x + @y * @y }
 pub fn Vector.length(self) -> F64 { @x.hypot(@y) }
 

@@ -1,7 +1,7 @@
 // Fits the von Mises distribution, whose density is exp(κ cos(θ − μ)) / 2π I₀(κ), by maximum
 // likelihood. Each bee has a weight of 1, which its flights share.
 import math { tau }
-import ./angle
+import ./angle { Angle }
 import ./bees { Bee }
 import ./vector { Vector }
 
@@ -11,17 +11,21 @@ pub table Model    | ends: Int | title: Str {
   two_ended        | 2         | "two-ended"
 }
 
+pub fn Model.folded(self, direction: Angle) -> Angle { angle.wrap(direction * @ends) }
+pub fn Model.unit(self, direction: Angle) -> Vector { vector.unit(@folded(direction)) }
+
 // Vectors that cancel leave rounding errors far below this.
 pub const rounding_noise = 1e-9
 
-// Returns the mean of the bee's flights, which is shorter the more they differ. The statistics see
+// Bees with the same rounding error would otherwise seem to agree on a direction.
+pub fn without_noise(mean: Vector) -> Vector {
+  if mean.length() < rounding_noise { vector.zero } else { mean }
+}
+
+// Returns the mean of the bee's flights, which is shorter the more they differ. The fits see
 // nothing else of a bee, so its number of flights can't add to its weight.
 pub fn Model.bee_vector(self, bee: Bee) -> Vector {
-  mean =
-    vector.mean(bee.departures.map(departure => vector.unit(angle.wrap(departure.heading * @ends))))
-
-  // Bees with the same rounding error would otherwise seem to agree on a direction.
-  if mean.length() < rounding_noise { vector.zero } else { mean }
+  without_noise(vector.mean(bee.departures.map(departure => @unit(departure.heading))))
 }
 
 // True if each flight of one bee goes the same way as the other's, or just the opposite way.
