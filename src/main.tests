@@ -131,11 +131,12 @@ test "adding full turns to any angles changes nothing" (seed: u32) {
   expect report_for(turned) == report_for(rows)
 }
 
+fn is_about_the_room(line: Str) -> Bool {
+  line.starts_with("  ") and (line.contains(" the room") or line.contains(" with the pattern "))
+}
+
 fn without_room_lines(text: Str) -> Text {
-  text.lines()
-      .filter(line => not line.starts_with("  Caution: the bees favor part of the room"))
-      .join("\n")
-    + "\n"
+  text.lines().filter(line => not is_about_the_room(line)).join("\n") + "\n"
 }
 
 test "turning a flight's pattern and exit together changes only the lines about the room" (
@@ -166,8 +167,9 @@ fn report_from_room(rows: [Row]) -> Text {
 test "the report from the room is that of a table whose patterns are all 0" (seed: u32) {
   var rng = random.new(seed)
   rows = experiment(edit rng).map(row => Row { ..row, exit: row.exit - row.pattern })
-  expect report_from_room(rows) == report_for(rows.map(row => Row { ..row, pattern: 0 }))
-    .replace("measured from the pattern", "measured from the room")
+  expect report_from_room(rows)
+    == without_room_lines(report_for(rows.map(row => Row { ..row, pattern: 0 })))
+      .replace("measured from the pattern", "measured from the room")
 }
 
 fn without_flight_cautions(text: Str) -> List<Str> {

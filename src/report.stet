@@ -66,7 +66,7 @@ fn treatment_section(treatment: Treatment, alpha: Alpha, origin: Origin) -> Text
   found = summary.summarize(treatment.bees, alpha)
   title(treatment)
     + indent(verdict(found.preference, alpha) + ends_line(treatment.bees, found.preference, alpha))
-    + indent(if origin == :pattern { pull_line(treatment.bees, alpha) } else { "" })
+    + indent(room_lines(treatment.bees, found.preference, alpha, origin))
     + "\n"
     + indent(model_table(found, treatment.bees.size))
     + "\n"
@@ -100,8 +100,11 @@ fn verdict(preference: Preference?, alpha: Alpha) -> Text {
     :two_ended => "Two-ended preference. Mean headings"
   }
 
-  means = mean_headings(found).map(mean => degrees(mean)).join(" and ")
-  "{label}: {means}.\n{confidence(alpha)} confidence arc: {confidence_arcs(found)}.\n"
+  "{label}: {means_in_words(found)}.\n{confidence(alpha)} confidence arc: {confidence_arcs(found)}.\n"
+}
+
+fn means_in_words(preference: Preference) -> Text {
+  mean_headings(preference).map(mean => degrees(mean)).join(" and ")
 }
 
 fn confidence(alpha: Alpha) -> Text {
@@ -138,6 +141,23 @@ fn ends_line(bees: [Bee], preference: Preference?, alpha: Alpha) -> Text {
 
   counts = "{first.weight.to_fixed(2)} and {second.weight.to_fixed(2)}"
   "Bees at each end: {counts}. {finding} ({p_in_words(p_value)}).\n"
+}
+
+fn room_lines(bees: [Bee], preference: Preference?, alpha: Alpha, origin: Origin) -> Text {
+  if origin == :room { return "" }
+
+  found = preference else return pull_line(bees, alpha)
+  turning_lines(room.turning(bees, found.model, alpha)) + pull_line(bees, alpha)
+}
+
+fn turning_lines(turning: room.Turning) -> Text {
+  match turning {
+    :cannot_tell => "Caution: these pattern angles can't tell the pattern from the room.\n"
+    :not_shown(p_value) =>
+      "Caution: the preference isn't shown to turn with the pattern ({p_in_words(p_value)}).\n"
+    :shown(p_value, allowance) => "The preference turns with the pattern ({p_in_words(p_value)}).\n"
+      + "Allowing for the room: {means_in_words(allowance)} (arc {confidence_arcs(allowance)}).\n"
+  }
 }
 
 fn pull_line(bees: [Bee], alpha: Alpha) -> Text {

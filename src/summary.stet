@@ -61,7 +61,7 @@ pub fn summarize(bees: [Bee], alpha: Alpha) -> Summary {
   Summary { single_direction, two_ended, preference }
 }
 
-fn bee_vectors(bees: [Bee], model: Model) -> List<Vector> {
+pub fn bee_vectors(bees: [Bee], model: Model) -> List<Vector> {
   claim result.size == bees.size
   claim every i, bee in bees { identical(result[i], model.bee_vector(bee)) }
 
@@ -89,7 +89,7 @@ fn choose_model(single_direction: Evidence, two_ended: Evidence, alpha: Alpha) -
   }
 }
 
-fn describe(vectors: [Vector], model: Model, alpha: Alpha) -> Preference {
+pub fn describe(vectors: [Vector], model: Model, alpha: Alpha) -> Preference {
   require vectors.size >= 2
 
   claim result.model == model

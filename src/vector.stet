@@ -30,6 +30,12 @@ pub fn Vector.length(self) -> F64 { @x.hypot(@y) }
 
 pub fn Vector.direction(self) -> Angle { angle.from_radians(@y.atan2(@x)) }
 
+// Returns the angle between them, up to a half turn. It's rounded just once, so a right angle stays
+// one however both are turned.
+pub fn Vector.angle_to(self, other: Vector) -> Angle {
+  angle.from_radians((@x * other.y - @y * other.x).abs().atan2(@x * other.x + @y * other.y))
+}
+
 // Returns the components along a unit vector, and at right angles to it.
 pub fn Vector.seen_from(self, axis: Vector) -> Vector {
   Vector { x: @x * axis.x + @y * axis.y, y: @y * axis.x - @x * axis.y }
