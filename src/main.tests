@@ -1,6 +1,7 @@
 // These tests run the real main on a simulated machine.
 import random
 import server/scenarios { CommandResult, run_command, start_command }
+import ./angle
 import ./samples
 
 const header = "bee,treatment,pattern,exit\n"
@@ -188,6 +189,92 @@ test "a bee that flies everything three times changes only the count of flights"
   repeats = rows.filter(row => row.bee == rows[0].bee)
   expect without_flight_counts(report_for(rows + repeats + repeats))
     == without_flight_counts(report_for(rows))
+}
+
+// Here the room draws some of the bees, and many angles tie.
+fn room_experiment(edit rng: random.Rng) -> List<Row> {
+  tenth = angle.degree / 10
+  var rows = List<Row>()
+  for bee, one in samples.bees_in_a_room(edit rng) {
+    for departure in one.departures {
+      rows.push(Row {
+        bee,
+        treatment: 0,
+        pattern: departure.pattern / tenth,
+        exit: departure.exit() / tenth,
+      })
+    }
+  }
+
+  rows
+}
+
+fn room_lines_for(rows: [Row], alpha: summary.Alpha) -> Text {
+  report_for(rows, alpha).lines().filter(is_about_the_room).join("\n")
+}
+
+fn turned_by(rows: [Row], turn: Int) -> List<Row> {
+  rows.map(row => Row { ..row, pattern: row.pattern + turn, exit: row.exit + turn })
+}
+
+test "full turns, the rows' order, turning the arena and repeats change no line about the room" (
+  seed: u32,
+) {
+  var rng = random.new(seed)
+  var rows = room_experiment(edit rng)
+  alpha = [0.05, 0.5, 0.999][rng.below(3)]
+  before = room_lines_for(rows, alpha)
+
+  full_turns = rows.map(row => Row {
+    ..row,
+    pattern: row.pattern + 3600 * rng.between(-1000, 1000),
+    exit: row.exit + 3600 * rng.between(-2, 2),
+  })
+
+  expect room_lines_for(full_turns, alpha) == before
+  expect room_lines_for(turned_by(rows, rng.below(3600)), alpha) == before
+
+  rng.shuffle(edit rows)
+  expect room_lines_for(rows, alpha) == before
+
+  repeats = rows.filter(row => row.bee == rows[0].bee)
+  expect room_lines_for(rows + repeats + repeats, alpha) == before
+}
+
+// With the last exit at 0°, the link's mean is exactly 90° from the usual one. A tenth of a degree
+// either way puts it on one side or the other.
+test "a link at right angles to the preference has a p of 1, however the arena is turned" (
+  turn: u16,
+) {
+  for (last_exit, words) in [(1, "turns with"), (0, "(p = 1.0000)"), (-1, "(p = 1.0000)")] {
+    rows = List.filled_by(3 * 12, i => {
+      Row { bee: i / 3, treatment: 0, pattern: 600 * (i % 3), exit: [0, 300, last_exit][i % 3] }
+    })
+
+    expect room_lines_for(turned_by(rows, turn), 0.05).contains(words)
+  }
+}
+
+test "bees with one exit never turn with the pattern, and with one heading never favor the room" (
+  seed: u32,
+) {
+  var rng = random.new(seed)
+  rows = room_experiment(edit rng)
+  direction = rng.below(3600)
+  one_exit = rows.map(row => Row { ..row, exit: direction })
+  one_heading = rows.map(row => Row { ..row, exit: row.pattern + direction })
+  expect not report_for(one_exit, 0.999).contains("turns with the pattern")
+  expect not report_for(one_heading, 0.999).contains("favor part of the room")
+}
+
+test "only a significant preference is checked for turning, or given a direction" (seed: u32) {
+  var rng = random.new(seed)
+  rows = room_experiment(edit rng)
+  alpha = [0.001, 0.05, 0.5][rng.below(3)]
+  verdict = section_for(rows, alpha).cut_text("\n\n").0
+  has_preference = not verdict.contains("No significant preference.")
+  expect verdict.contains("°") == has_preference
+  expect verdict.count("the pattern") == if has_preference { 1 } else { 0 }
 }
 
 fn one_treatment(edit rng: random.Rng) -> List<Row> {
