@@ -1,4 +1,5 @@
 import random
+import ./flights { Departure }
 import ./samples { bee_from, bees_in_a_room, plain_link }
 
 fn Turning.p_value(self) -> F64? {
@@ -73,4 +74,130 @@ test "whether a preference turns matches the plain version" (seed: u32, model: M
         :not_shown(p_value)
       }
   }
+}
+
+// Each flight gets one of the patterns at random. It goes to the room's spot at 200° with the
+// chance `to_room`, and otherwise to 90° from the pattern, which `steering` then turns toward that
+// spot by a share of the way. Each bee has its own bias, and the scatters are standard deviations.
+data Lab {
+  bees: Int = 12,
+  flights: Int = 4,
+  patterns: List<Int>,
+  to_room: F64 = 0.0,
+  steering: F64 = 0.0,
+  between_bees: F64 = 10.0,
+  within_bee: F64 = 15.0,
+  is_two_ended: Bool = false,
+}
+
+fn Lab.draw(self, edit rng: random.Rng) -> List<Bee> {
+  List.filled_by(@bees, _ => {
+    bias = @between_bees * rng.normal()
+    departures = List.filled_by(@flights, _ => {
+      pattern = @patterns[rng.below(@patterns.size)]
+      flip = if @is_two_ended and rng.chance(0.5) { 180 } else { 0 }
+      own = pattern + 90 + flip
+      toward_spot = (200 - own + 180).floor_mod(360) - 180
+      aim = if rng.chance(@to_room) { 200.0 } else { F64(own) + @steering * F64(toward_spot) }
+      exit = angle.from_radians((aim + bias + @within_bee * rng.normal()).to_radians())
+      Departure(exit, pattern * angle.degree)
+    })
+
+    Bee { key: "", departures }
+  })
+}
+
+const half_circle: List<Int> = [0, 45, 90, 135]
+const full_circle: List<Int> = [0, 45, 90, 135, 180, 225, 270, 315]
+
+data Outcome { preference: Preference?, allowance: Preference?, has_caution: Bool }
+
+fn Lab.trials(self) -> List<Outcome> {
+  var rng = random.new(1)
+  List.filled_by(2000, _ => {
+    bees = @draw(edit rng)
+    preference = summary.summarize(bees, 0.05).preference
+    allowance = if preference is some(found)
+        and turning(bees, found.model, 0.05) is :shown(_, given) {
+      some(given)
+    } else {
+      none
+    }
+
+    Outcome { preference, allowance, has_caution: pull_p_value(bees) <= 0.05 }
+  })
+}
+
+// README.md gives these shares, which come from 10,000 trials with another seed. They're met if
+// they're within three standard errors.
+fn is_about(outcomes: [Outcome], share: F64, is_counted: fn(Outcome) -> Bool) -> Bool {
+  trials = F64(outcomes.size)
+  (F64(outcomes.count(is_counted)) / trials).is_near(
+    share,
+    3.0 * (share * (1.0 - share) / trials).sqrt(),
+  )
+}
+
+fn holds_true_heading(preference: Preference?) -> Bool {
+  found = preference else return false
+  around = found.arc else return true
+  (90 * angle.degree - around.from).floor_mod(angle.full_turn / found.model.ends)
+    <= angle.wrap(around.to - around.from)
+}
+
+test "bees that only fly to a spot always draw a caution, and rarely seem to turn with the pattern" {
+  set_time_limit(120s)
+  (patterns, turns) = each((half_circle, 0.018), (full_circle, 0.004), ([0, 90], 0.026))
+  outcomes = Lab { patterns, to_room: 1.0 }.trials()
+  expect outcomes.all(outcome => outcome.has_caution)
+  expect is_about(outcomes, turns, outcome => outcome.allowance is not none)
+}
+
+test "bees that only follow the pattern always turn with it, and seldom draw a caution" {
+  set_time_limit(120s)
+  (lab, cautions) = each(
+    (Lab { patterns: half_circle }, 0.048),
+    (Lab { patterns: full_circle }, 0.041),
+    (Lab { patterns: [0, 90] }, 0.048),
+    (Lab { patterns: half_circle, is_two_ended: true }, 0.062),
+    (Lab { patterns: full_circle, is_two_ended: true }, 0.042),
+    (Lab { patterns: [0, 90], is_two_ended: true }, 0.082),
+  )
+  outcomes = lab.trials()
+  expect outcomes.all(outcome => outcome.allowance is not none)
+  expect is_about(outcomes, cautions, outcome => outcome.has_caution)
+  expect is_about(outcomes, 0.95, outcome => holds_true_heading(outcome.allowance))
+}
+
+test "with two patterns and one flight each, a line draws a false caution twice as often as the level" {
+  set_time_limit(120s)
+  outcomes = Lab { flights: 1, patterns: [0, 90], is_two_ended: true }.trials()
+  expect is_about(outcomes, 0.106, outcome => outcome.has_caution)
+}
+
+test "bees that fly at random seldom get either finding" {
+  set_time_limit(120s)
+  (patterns, turns, cautions) =
+    each((half_circle, 0.024, 0.048), (full_circle, 0.035, 0.05), ([0, 90], 0.024, 0.047))
+  outcomes = Lab { patterns, between_bees: 1000.0, within_bee: 1000.0 }.trials()
+  expect is_about(outcomes, turns, outcome => outcome.allowance is not none)
+  expect is_about(outcomes, cautions, outcome => outcome.has_caution)
+}
+
+test "six bees with one flight each often can't show that they turn with the pattern" {
+  set_time_limit(120s)
+  outcomes = Lab { bees: 6, flights: 1, patterns: half_circle }.trials()
+  expect is_about(outcomes, 0.557, outcome => outcome.allowance is not none)
+}
+
+test "the allowance corrects for flights to the room, but only patterns all round do for steering" {
+  set_time_limit(120s)
+  (lab, usual, allowed) = each(
+    (Lab { patterns: half_circle, to_room: 0.3 }, 0.647, 0.947),
+    (Lab { patterns: half_circle, steering: 0.3 }, 0.21, 0.156),
+    (Lab { patterns: full_circle, steering: 0.3 }, 0.948, 0.945),
+  )
+  outcomes = lab.trials()
+  expect is_about(outcomes, usual, outcome => holds_true_heading(outcome.preference))
+  expect is_about(outcomes, allowed, outcome => holds_true_heading(outcome.allowance))
 }
