@@ -36,3 +36,24 @@ awk 'BEGIN {
 "$PROGRAM" bees.csv > out
 text='Bees at each end: 499000.00 and 501000.00. Most bees favor 240.0° (p = 0.0456).'
 grep -qF "$text" out || { echo "expected '$text' in: $(cat out)"; exit 1; }
+
+# Three bees in ten fly to a spot in the room, and the others 90° from the pattern.
+awk 'BEGIN {
+  print "bee,treatment,pattern,exit"
+  for (bee = 0; bee < 1000000; bee++) {
+    pattern = bee % 4 * 45
+    print bee ",uv," pattern "," (int(bee / 4) % 10 < 3 ? 200 : pattern + 90) + bee % 21 - 10
+  }
+}' > room.csv
+"$PROGRAM" room.csv > out
+for text in \
+  'The preference turns with the pattern (p < 0.0001).' \
+  'Allowing for the room: 90.0° (arc ' \
+  'Caution: the bees favor part of the room (p < 0.0001). See --from room.'
+do
+  grep -qF "$text" out || { echo "expected '$text' in: $(cat out)"; exit 1; }
+done
+
+"$PROGRAM" --from room room.csv > out
+grep -qF 'uv: n = 1,000,000 bees' out
+[ "$(grep -c room out)" = 1 ]
