@@ -6,12 +6,13 @@ import ./vector { Vector }
 // on average would look like weak evidence. If each bee flew once, this is the textbook test.
 pub fn p_value(bee_vectors: [Vector]) -> F64 {
   claim if bee_vectors.size < 2 { result == 1.0 }
+  claim if (every bee in bee_vectors { bee == vector.zero }) { result == 1.0 }
+
+  // A lone bee has no other to agree with, and bees with no direction have nothing to agree on.
+  if bee_vectors.size < 2 or bee_vectors.all(bee => bee.squared_length() == 0.0) { return 1.0 }
 
   n = F64(bee_vectors.size)
   mean_square = math.sum_of(bee_vectors, bee => bee.squared_length()) / n
-
-  // A lone bee has no other to agree with, and bees with no direction have nothing to agree on.
-  if bee_vectors.size < 2 or mean_square == 0.0 { return 1.0 }
 
   // This is the approximation in Zar's Biostatistical Analysis, which also suits small samples.
   squared_resultant = n * n * vector.mean(bee_vectors).squared_length() / mean_square

@@ -35,6 +35,14 @@ pub fn write(
       and found.preference?.model == Model.two_ended
   }
 
+  // It's the treatment's own preference that's checked against the room, in its own model.
+  claim before room.turning(checked, model, level) {
+    level == alpha
+      and last summary.summarize(summarized, _) returned found
+      and summarized == checked
+      and found.preference?.model == model
+  }
+
   // Each treatment has its section, at the level that was asked for.
   claim every treatment in treatments {
     result.contains(treatment_section(treatment, alpha, origin))
@@ -144,6 +152,10 @@ fn ends_line(bees: [Bee], preference: Preference?, alpha: Alpha) -> Text {
 }
 
 fn room_lines(bees: [Bee], preference: Preference?, alpha: Alpha, origin: Origin) -> Text {
+  // The report from the room has none of these, and without a preference there's no direction.
+  claim if origin == :room { result == "" }
+  claim if origin == :pattern and preference is none { result == pull_line(bees, alpha) }
+
   if origin == :room { return "" }
 
   found = preference else return pull_line(bees, alpha)
@@ -161,6 +173,8 @@ fn turning_lines(turning: room.Turning) -> Text {
 }
 
 fn pull_line(bees: [Bee], alpha: Alpha) -> Text {
+  claim if room.has_one_heading(bees) { result == "" }
+
   p_value = room.pull_p_value(bees)
   if p_value <= alpha {
     "Caution: the bees favor part of the room ({p_in_words(p_value)}). See --from room.\n"

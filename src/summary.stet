@@ -75,7 +75,11 @@ fn weigh(vectors: [Vector]) -> Evidence {
 }
 
 // Either of two models can give a finding, so each p-value is doubled (Bonferroni's correction).
-pub fn doubled_p_value(vectors: [Vector]) -> F64 { min(2.0 * rayleigh.p_value(vectors), 1.0) }
+pub fn doubled_p_value(vectors: [Vector]) -> F64 {
+  claim if vectors.size < 2 or (every bee in vectors { bee == vector.zero }) { result == 1.0 }
+
+  min(2.0 * rayleigh.p_value(vectors), 1.0)
+}
 
 // Both models have two parameters, so their likelihoods can be compared as they are. Identical
 // headings fit both infinitely well, and that tie goes to the single direction.
