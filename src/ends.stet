@@ -55,12 +55,9 @@ pub proof fn repeats_change_nothing(bee: Bee, busy: Bee, times: Int, end: Angle)
   claim bee_halves(busy, end) * bee.departures.size == bee_halves(bee, end) * busy.departures.size
   claim favors(busy, end) == favors(bee, end)
 
-  prove bee_halves(bee, end) == headings_of(bee).sum(heading => halves(heading, end))
   prove bee_halves(busy, end) == headings_of(busy).sum(heading => halves(heading, end))
 
   repeats_multiply(headings_of(bee), times, end)
-  prove bee_halves(busy, end) == times * bee_halves(bee, end)
-  prove busy.departures.size == times * bee.departures.size
 }
 
 proof fn repeats_multiply(headings: [Angle], times: Int, end: Angle) {
