@@ -1,7 +1,10 @@
 # Notes
 
 ## Open questions about the spec
-None.
+- **Should the caution about the room be stricter when there are few pattern angles?** It's built as
+  the ticket defines it, and can then be false more often than the level says. Bees that only
+  followed a line, with patterns at 0° and 90°, got it 8% of the time with four flights each, and
+  11% with one. With patterns all round the circle it was 4% to 6%.
 
 The owner has settled these, which stay as built. README.md gives each under "Limits".
 - An arc doesn't allow for being shown only after a significant test.

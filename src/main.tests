@@ -413,6 +413,9 @@ test "the example in the README" {
       "depolarized: n = 10 bees (40 flights)\n  No significant preference.\n",
       "Mean headings: 88.3° and 268.3°.\n  95% confidence arc: 80.0° to 96.2°, and 260.0° to 276.2°.\n",
       "276.2°.\n  Bees at each end: 6.37 and 5.63. Neither end is significantly favored (p = 1.0000).\n",
+      "  The preference turns with the pattern (p < 0.0001).\n",
+      "  Allowing for the room: 88.4° and 268.4° (arc 80.1° to 96.1°, and 260.1° to 276.1°).\n",
+      "preference.\n  Caution: the bees favor part of the room (p = 0.0231). See --from room.\n",
       "Mean heading: 340.2°.\n  95% confidence arc: 324.1° to 357.5°.\n",
       "depolarized vs polarized            10000  0.0001      0.0003  different\n",
     )
