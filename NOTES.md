@@ -1,10 +1,10 @@
 # Notes
 
 ## Open questions about the spec
-- **Should the caution about the room be stricter when there are few pattern angles?** It's built as
-  the ticket defines it, and can then be false more often than the level says. Bees that only
-  followed a line, with patterns at 0° and 90°, got it 8% of the time with four flights each, and
-  11% with one. With patterns all round the circle it was 4% to 6%.
+- **Should `--shifts` say so when a pair has no shift?** The ticket asks for the shifts of the
+  pairs, but a treatment with no significant preference has no mean to subtract. Any number would
+  give its direction away, against rule 4. The ticket has no words for that case, so such a pair
+  gets no line.
 
 The owner has settled these, which stay as built. README.md gives each under "Limits".
 - An arc doesn't allow for being shown only after a significant test.
@@ -14,6 +14,7 @@ The owner has settled these, which stay as built. README.md gives each under "Li
 - The pattern's angle is taken as written.
 - A sampled p may call a small pair different.
 - The caution about flights per bee goes by the mean.
+- The caution about the room is no stricter when there are few pattern angles.
 
 ## Rules that must always hold
 1. Adding a full turn to any angle changes nothing.
@@ -24,7 +25,7 @@ The owner has settled these, which stay as built. README.md gives each under "Li
 3. The sample size is the number of bees. A bee that repeats its flights gains no weight, and makes
    no result more certain. Only the cautions about flights per bee may come or go.
 4. When the headings show no significant preference, no mean direction is reported, not even one
-   that allows for the room.
+   that allows for the room. Nor is a shift to or from that treatment.
 5. Bees that fly both ways along a line are found to prefer that line. Their flights don't cancel.
 6. A shuffle moves whole bees. None is split, lost or copied, and each treatment keeps its size.
 7. No flight is dropped or guessed at. A row that can't be read stops the run, and is named.
@@ -38,6 +39,8 @@ The owner has settled these, which stay as built. README.md gives each under "Li
 12. The lines about the room change no verdict or comparison.
 13. `--from room` gives the report that the table would give if every pattern were 0, but for its
     first sentence and the lines about the room. It refuses the same tables as `--from pattern`.
+14. `--shifts` only adds lines at the end of the report. Without it, the report has no shifts.
+15. A shift is never more than 180° either way, or 90° for lines.
 
 ## Other rules
 - Angles are rounded to the nearest millionth of a degree as they're read, and a half rounds up.
@@ -67,3 +70,7 @@ The owner has settled these, which stay as built. README.md gives each under "Li
 - In a caution, a mean number of flights that's halfway between two tenths rounds up.
 - If there are too few shuffles for any pair of treatments to be significant, the report says so,
   unless every split has been tried already.
+- A shift subtracts the means in whole millionths of a degree, and is then rounded to a tenth, with
+  a half going away from zero. So it may be a tenth off the difference of the printed means.
+- A shift that rounds to zero has no sign. One that rounds to 180.0° either way, or to 90.0° for
+  lines, has a plus sign.
