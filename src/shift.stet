@@ -1,0 +1,23 @@
+// Measures how far the preferred heading turns from one treatment to another.
+import ./angle { degree, full_turn }
+import ./summary { Preference }
+
+const tenth = degree / 10
+
+// `tenths` of a degree are positive the way that angles grow. For lines, half turns are ignored.
+pub data Shift { tenths: Int, is_as_lines: Bool }
+
+pub fn between(first: Preference, second: Preference) -> Shift {
+  is_as_lines = first.model == :two_ended or second.model == :two_ended
+  period = if is_as_lines { full_turn / 2 } else { full_turn }
+  forward = (second.mean - first.mean).floor_mod(period)
+  backward = period - forward
+
+  // It's the size that's rounded, so a half goes away from zero. At the limit, both ways are the
+  // same, and the shift is given as forward.
+  size = to_tenths(min(forward, backward))
+  is_backward = backward < forward and size < to_tenths(period / 2)
+  Shift { tenths: if is_backward { -size } else { size }, is_as_lines }
+}
+
+fn to_tenths(microdegrees: Int) -> Int { (microdegrees + tenth / 2) / tenth }
