@@ -112,7 +112,7 @@ pub fn all_pairs(treatments: [Treatment], shuffling: Shuffling) -> List<Comparis
 }
 
 // Returns each pair of positions once, in order.
-fn pairs_below(count: Size) -> List<(Int, Int)> {
+pub fn pairs_below(count: Size) -> List<(Int, Int)> {
   claim every (first, second) in result { 0 <= first < second < count }
   claim every first in 0..count {
     every second in first + 1..count { result.has((first, second)) }

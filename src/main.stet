@@ -17,6 +17,7 @@ data Options {
   alpha: summary.Alpha = 0.05,            // the significance level
   shuffles: compare.ShuffleCount = 9999,  // how many shuffles compare each pair of treatments
   seed: Int = 1,                          // the seed for those shuffles
+  shifts: Bool = false,                   // show how far the mean heading shifts in each pair
 }
 
 Options is cli.Cli { file as "FILE", from as "--from", alpha as "--alpha LEVEL" }
@@ -32,13 +33,17 @@ fn analyze(input: [u8], options: Options) -> Text {
     }
   }
 
+  // The shifts are only added at its end, and are those of the same treatments at the same level.
   claim if succeeds {
-    last report.write(_, _, _, _) returned written and result == written
+    last report.write(reported, _, _, _) returned written
+      and result
+        == written + if options.shifts { report.shift_lines(reported, options.alpha) } else { "" }
   }
 
   treatments = bees.into_treatments(flights.measured_from(options.from, flights.parse(input)))
   shuffling = compare.Shuffling { count: options.shuffles, seed: options.seed }
-  report.write(treatments, options.alpha, shuffling, options.from)
+  text = report.write(treatments, options.alpha, shuffling, options.from)
+  if options.shifts { text + report.shift_lines(treatments, options.alpha) } else { text }
 }
 
 // Prints the message on standard error, with any control characters escaped, and returns the code.

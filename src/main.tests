@@ -90,6 +90,122 @@ test "a reader that goes away ends the tool with 141" with scenarios {
   })
 }
 
+// Checks that --shifts adds just these lines to the report. The rows are separated by spaces.
+fn expect_shifts(options: Str, rows: Str, lines: [Str]) {
+  input = header + rows.replace(" ", "\n")
+  with_tool(() => {
+    usual = run_command(options, input: input).stdout
+    expect not usual.contains("Shift")
+    expect run_command("--shifts {options}", input: input)
+      == CommandResult { stdout: usual + lines.map(line => "  {line}\n").join("") }
+  })
+}
+
+test "--shifts ends the report with the shift, which may pass through zero" with scenarios {
+  rows = """
+    g1,green,0,13 g2,green,90,110 g3,green,180,205 g4,green,270,300 g5,green,0,37 w1,white,0,336
+    w2,white,90,72 w3,white,180,167 w4,white,270,263 w5,white,0,358 w6,white,90,94
+    """
+  expect_shifts("", rows, ["Shift from green to white: -35.0°."])
+}
+
+test "shifts to or from a line ignore half turns, and follow the cautions" with scenarios {
+  rows = """
+    b1,blue,0,159.8 b2,blue,90,75.8 b3,blue,180,350.8 b4,blue,270,266.8 b5,blue,0,181.8
+    b6,blue,90,97.8 s1,sun,0,278 s2,sun,90,15 s3,sun,180,110 s4,sun,270,205 s5,sun,0,302
+    u1,uv,0,354.2 u1,uv,135,309.2 u2,uv,90,270.2 u2,uv,225,225.2 u3,uv,180,185.2 u3,uv,315,140.2
+    u4,uv,270,101.2 u4,uv,45,56.2 u5,uv,0,16.2 u5,uv,135,331.2 u6,uv,90,292.2 u6,uv,225,247.2
+    """
+  expect_shifts("", rows, [
+    "Shift from blue to sun: -63.8° (as lines).",
+    "Shift from blue to uv: +14.4° (as lines).",
+    "Shift from sun to uv: +78.2° (as lines).",
+  ])
+}
+
+test "a shift of zero has no sign, and one at the limit has a plus" with scenarios {
+  rows = """
+    a1,amber,0,188 a2,amber,90,285 a3,amber,180,20 a4,amber,270,115 a5,amber,0,212 b1,blue,0,8
+    b2,blue,90,105 b3,blue,180,200 b4,blue,270,295 b5,blue,0,32 c1,cyan,0,187.96 c2,cyan,90,284.96
+    c3,cyan,180,19.96 c4,cyan,270,114.96 c5,cyan,0,211.96 d1,dusk,0,96.03 d2,dusk,90,12.03
+    d3,dusk,180,287.03 d4,dusk,270,203.03 d5,dusk,0,118.03 d6,dusk,90,34.03
+    """
+  expect_shifts("", rows, [
+    "Shift from amber to blue: +180.0°.",
+    "Shift from amber to cyan: 0.0°.",
+    "Shift from amber to dusk: +90.0° (as lines).",
+    "Shift from blue to cyan: +180.0°.",
+    "Shift from blue to dusk: +90.0° (as lines).",
+    "Shift from cyan to dusk: -89.9° (as lines).",
+  ])
+}
+
+test "shifts don't go by the printed means, and follow the advice" with scenarios {
+  rows = """
+    a1,amber,0,358.04 a2,amber,90,95.04 a3,amber,180,190.04 a4,amber,270,285.04 a5,amber,0,22.04
+    b1,blue,0,8.06 b2,blue,90,105.06 b3,blue,180,200.06 b4,blue,270,295.06 b5,blue,0,32.06
+    c1,cyan,0,357.99 c2,cyan,90,94.99 c3,cyan,180,189.99 c4,cyan,270,284.99 c5,cyan,0,21.99
+    """
+  expect_shifts("--shuffles 19", rows, [
+    "Shift from amber to blue: +10.0°.",
+    "Shift from amber to cyan: -0.1°.",
+    "Shift from blue to cyan: -10.1°.",
+  ])
+}
+
+test "a shift uses the usual mean, and not the one that allows for the room" with scenarios {
+  rows = """
+    d1,dim,0,288 d2,dim,90,25 d3,dim,180,120 d4,dim,270,215 d5,dim,0,312 uv1,uv,0,240
+    uv1,uv,45,237 uv1,uv,90,208 uv1,uv,135,241 uv2,uv,0,93 uv2,uv,45,245 uv2,uv,90,237
+    uv2,uv,135,230 uv2,uv,0,98 uv3,uv,45,210 uv3,uv,90,166 uv3,uv,135,211 uv4,uv,0,104
+    uv4,uv,45,143 uv4,uv,90,186 uv4,uv,135,242 uv5,uv,0,100 uv5,uv,45,124 uv5,uv,90,158
+    uv5,uv,135,214 uv5,uv,0,76 uv5,uv,45,143 uv6,uv,90,223 uv6,uv,135,251 uv6,uv,0,223
+    uv6,uv,45,128 uv7,uv,90,157 uv7,uv,135,264 uv7,uv,0,95 uv8,uv,45,246 uv8,uv,90,180
+    uv8,uv,135,214 uv8,uv,0,93 uv9,uv,45,233 uv9,uv,90,173 uv9,uv,135,219 uv9,uv,0,227
+    uv9,uv,45,136 uv10,uv,90,199 uv10,uv,135,220 uv10,uv,0,222 uv10,uv,45,165
+    """
+  expect_shifts("", rows, ["Shift from dim to uv: +171.9°."])
+}
+
+test "a shift is measured from the pattern or the room, as the means are" with scenarios {
+  rows = """
+    uv1,uv,0,219 uv1,uv,45,222 uv1,uv,90,201 uv2,uv,135,189 uv2,uv,0,184 uv3,uv,45,200
+    uv3,uv,90,185 uv3,uv,135,178 uv4,uv,0,203 uv4,uv,45,202 uv4,uv,90,208 uv4,uv,135,186
+    uv5,uv,0,200 uv5,uv,45,199 uv6,uv,90,177 uv6,uv,135,208 uv6,uv,0,205 uv7,uv,45,236
+    uv7,uv,90,203 uv7,uv,135,198 uv8,uv,0,218 uv8,uv,45,203 white1,white,0,182 white1,white,45,206
+    white1,white,90,215 white2,white,135,192 white2,white,0,180 white3,white,45,199
+    white3,white,90,207 white3,white,135,216 white4,white,0,182 white4,white,45,181
+    white5,white,90,211 white5,white,135,207 white5,white,0,223 white6,white,45,215
+    white6,white,90,198 white6,white,135,196
+    """
+  expect_shifts("", rows, ["Shift from uv to white: -10.3°."])
+  expect_shifts("--from room", rows, ["Shift from uv to white: -2.1°."])
+}
+
+test "with one treatment, --shifts changes nothing" with scenarios {
+  rows = """
+    u1,uv,0,26 u2,uv,90,302 u3,uv,180,217 u4,uv,270,133 u5,uv,0,48 u6,uv,90,324
+    """
+  expect_shifts("", rows, [])
+}
+
+test "a treatment with no preference at the level has no shift, and the others keep theirs"
+    with scenarios {
+  rows = """
+    b1,blue,0,10 b2,blue,0,10 b3,blue,0,10 b4,blue,0,10
+    d1,dim,0,50 d2,dim,0,50 d3,dim,0,50
+    l1,lone,0,70 l1,lone,0,70 l1,lone,0,70 l1,lone,0,70
+    u1,uv,0,30 u2,uv,0,30 u3,uv,0,30 u4,uv,0,30
+    """
+  expect_shifts("--alpha 0.001", rows, [])
+  expect_shifts("", rows, ["Shift from blue to uv: +20.0°."])
+  expect_shifts("--alpha 0.1", rows, [
+    "Shift from blue to dim: +40.0°.",
+    "Shift from blue to uv: +20.0°.",
+    "Shift from dim to uv: -20.0°.",
+  ])
+}
+
 // The rules in NOTES.md, tried on the whole report. Angles are in tenths of a degree.
 data Row { bee: Int, treatment: Int, pattern: Int, exit: Int }
 

@@ -5,9 +5,10 @@ import ./angle { Angle }
 import ./bees { Bee, Treatment }
 import ./compare { Comparison, Shuffling }
 import ./ends
-import ./flights { Origin }
+import ./flights { Name, Origin }
 import ./room
 import ./rose
+import ./shift { Shift }
 import ./summary { Alpha, Arc, Preference, Summary }
 import ./von_mises { Model }
 
@@ -233,6 +234,29 @@ fn caution(pair: Comparison) -> Text {
   name = printf.replace_control_chars(pair_name(pair))
   means = [pair.first, pair.second].map(side => side.flights_per_bee().round_to(1).to_fixed(1))
   "Caution: {name} may differ only in flights per bee ({means.join(" and ")}).\n"
+}
+
+// These follow the comparisons, in the same order.
+pub fn shift_lines(treatments: [Treatment], alpha: Alpha) -> Text {
+  preferences = treatments.map(treatment => summary.summarize(treatment.bees, alpha).preference)
+  compare.pairs_below(treatments.size)
+    .map(
+      ((a, b)) => shift_line(treatments[a].name, preferences[a], treatments[b].name, preferences[b])
+    )
+    .join("")
+}
+
+// Without a preference there's no mean to subtract, and any shift would give a direction away.
+fn shift_line(from: Name, first: Preference?, to: Name, second: Preference?) -> Text {
+  (some(start), some(end)) = (first, second) else return ""
+  names = printf.replace_control_chars("{from.text} to {to.text}")
+  "  Shift from {names}: {shift_in_words(shift.between(start, end))}.\n"
+}
+
+fn shift_in_words(turn: Shift) -> Text {
+  sign = if turn.tenths > 0 { "+" } else if turn.tenths < 0 { "-" } else { "" }
+  size = turn.tenths.abs()
+  "{sign}{size / 10}.{size % 10}°" + if turn.is_as_lines { " (as lines)" } else { "" }
 }
 
 // It's wrapped after it's rounded, so that 359.96° doesn't print as 360.0°.

@@ -1,7 +1,6 @@
 import big { Integer }
 import math
 import random
-import ./flights { Name }
 import ./samples {
   Colony, bee, bee_from, bees_in_a_room, plain_link, headings_of, one_flight_each, plain_sign_test,
   ways_to_choose, with_headings,
@@ -392,6 +391,11 @@ fn two_treatments(first_name: Str) -> List<Treatment> {
 
 test "a treatment's name can't control the terminal" {
   expect not write(two_treatments("a\u{1b}[2Jb"), 0.05, usual).contains("\u{1b}")
+}
+
+test "a treatment's name can't control the terminal or break the line in a shift" {
+  expect shift_lines(two_treatments("a\u{1b}[2J\nb"), 0.05)
+    == "  Shift from a\u{fffd}[2J\u{fffd}b to uv: +90.0°.\n"
 }
 
 test "treatments are compared if there are several" {
