@@ -519,6 +519,72 @@ test "each treatment's section counts its own bees, and ignores the other treatm
   }
 }
 
+// Returns the lines that --shifts adds.
+fn shifts_for(rows: [Row], alpha: summary.Alpha = 0.05, from: flights.Origin = :pattern) -> Text {
+  options = Options { file: none, from, alpha, shuffles: 1 }
+  analyze(table_for(rows), Options { ..options, shifts: true })
+      .strip_prefix(analyze(table_for(rows), options))
+    else panic("the option only adds lines")
+}
+
+// Returns a treatment's first mean heading as it's printed, and whether it's the end of a line.
+fn printed_mean(output: Str, name: Str) -> (F64, Bool)? {
+  verdict = (output.cut_text("\n{name}: n = ").1 else panic("it has a section")).lines()[1]
+  mean = (try verdict.cut_text(": ").1).cut_text("°").0
+  (mean.to_float() else panic("a mean is a number"), verdict.contains("Two-ended"))
+}
+
+test "just the pairs with two printed means have a shift, which leads from one to the other" (
+  seed: u32,
+) {
+  var rng = random.new(seed)
+  rows = experiment(edit rng)
+  alpha = [0.001, 0.05, 0.999][rng.below(3)]
+  output = report_for(rows, alpha)
+  shifts = shifts_for(rows, alpha).lines()
+
+  var next = 0
+  for pair in printed_pairs(output) {
+    first = printed_mean(output, pair.first) else continue
+    second = printed_mean(output, pair.second) else continue
+    (number, ending) =
+      shifts[next].trim_prefix("  Shift from {pair.first} to {pair.second}: ").cut_text("°")
+    shift = number.to_float() else panic("the pairs are in the table's order")
+    period = if first.1 or second.1 { 180.0 } else { 360.0 }
+    expect ending == if period == 180.0 { " (as lines)." } else { "." }
+    expect -period / 2.0 < shift <= period / 2.0
+
+    // Each of the three numbers was rounded by up to 0.05°.
+    miss = first.0 + shift - second.0
+    expect miss.is_near(period * (miss / period).round(), 0.15)
+    next += 1
+  }
+
+  expect next == shifts.size
+}
+
+test "full turns, turning single flights, the rows' order and repeats change no shift" (seed: u32) {
+  var rng = random.new(seed)
+  var rows = experiment(edit rng)
+  before = shifts_for(rows)
+  turned = rows.map(row => {
+    turn = rng.below(3600)
+    Row { ..row, pattern: row.pattern + turn, exit: row.exit + turn + 3600 * rng.between(-9, 9) }
+  })
+
+  expect shifts_for(turned) == before
+
+  rng.shuffle(edit rows)
+  repeats = rows.filter(row => row.bee == rows[0].bee)
+  expect shifts_for(rows + repeats + repeats) == before
+}
+
+test "the shifts from the room are those of a table whose patterns are all 0" (seed: u32) {
+  var rng = random.new(seed)
+  rows = experiment(edit rng).map(row => Row { ..row, exit: row.exit - row.pattern })
+  expect shifts_for(rows, from: :room) == shifts_for(rows.map(row => Row { ..row, pattern: 0 }))
+}
+
 // This file was simulated with an axis of 90°, a direction of 355° and no preference.
 const arena: [u8] = embed "../examples/arena.csv"
 

@@ -28,6 +28,10 @@ do
 done
 [ "$(grep -c '0.0003  different$' out)" = 3 ]
 
+# The bees that fly anywhere have no mean, so only one pair has a shift.
+"$PROGRAM" --shifts flights.csv > shifted
+echo '  Shift from one way to two ways: +70.0° (as lines).' | cat out - | cmp - shifted
+
 # The sign test's work grows with the bees, and not with the flights.
 awk 'BEGIN {
   print "bee,treatment,pattern,exit"
