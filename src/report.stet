@@ -238,6 +238,20 @@ fn caution(pair: Comparison) -> Text {
 
 // These follow the comparisons, in the same order.
 pub fn shift_lines(treatments: [Treatment], alpha: Alpha) -> Text {
+  // Each pair's line is made from its own names, and its own preferences at this level.
+  claim result
+    == compare.pairs_below(treatments.size)
+      .map(
+        ((a, b)) => shift_line(
+          treatments[a].name,
+          summary.summarize(treatments[a].bees, alpha).preference,
+          treatments[b].name,
+          summary.summarize(treatments[b].bees, alpha).preference,
+        )
+      )
+      .join("")
+  claim if treatments.size < 2 { result == "" }
+
   preferences = treatments.map(treatment => summary.summarize(treatment.bees, alpha).preference)
   compare.pairs_below(treatments.size)
     .map(
@@ -248,6 +262,11 @@ pub fn shift_lines(treatments: [Treatment], alpha: Alpha) -> Text {
 
 // Without a preference there's no mean to subtract, and any shift would give a direction away.
 fn shift_line(from: Name, first: Preference?, to: Name, second: Preference?) -> Text {
+  claim result.is_empty() == (first is none or second is none)
+  claim if first is some(start) and second is some(end) {
+    result.contains(shift_in_words(shift.between(start, end)))
+  }
+
   (some(start), some(end)) = (first, second) else return ""
   names = printf.replace_control_chars("{from.text} to {to.text}")
   "  Shift from {names}: {shift_in_words(shift.between(start, end))}.\n"
