@@ -603,3 +603,8 @@ test "the example in the README" {
     )
   )
 }
+
+test "the example's shift in the README" {
+  expect analyze(arena, Options { file: none, shifts: true })
+    .ends_with("different\n  Shift from polarized to polarized with sun: +71.9° (as lines).\n")
+}
