@@ -75,6 +75,30 @@ test "a mistake in the table exits with 1, and prints no results" with scenarios
   })
 }
 
+fn expect_refusal(input: Str, line: Int) {
+  with_tool(() => {
+    refused = run_command("", input: input)
+    expect refused.exit_code == 1 and refused.stdout == ""
+    expect refused.stderr.contains("line {line}")
+  })
+}
+
+const noted_header = "bee,treatment,pattern,exit,note\n"
+
+test "two ditto marks don't join their rows, whatever else is in them" with scenarios {
+  dittos = each("\",uv,0,200,\n\",uv,0,20,\"slow, tired\"\n", "\",uv,0,200\n\",uv,0,20,tired\n")
+  expect_refusal(noted_header + "a,uv,0,10,\n" + dittos + "b,uv,0,15,\nc,uv,0,5,\n", line: 3)
+}
+
+test "a line of ditto marks between tabs isn't passed over" with scenarios {
+  rows = header + "a,uv,0,10\na,uv,0,100\n\",\",\",\"\n"
+  expect_refusal(rows.replace(",", "\t"), line: 4)
+}
+
+test "a note of several lines is refused" with scenarios {
+  expect_refusal(noted_header + "a,uv,0,10,\"slow\nand tired\"\nb,uv,0,15,\n", line: 2)
+}
+
 test "a missing file exits with 2" with scenarios {
   with_tool(() => {
     expect run_command("x")
