@@ -83,7 +83,11 @@ pub fn parse(input: [u8]) -> List<Flight> {
 }
 
 fn read_table(text: Str) -> List<Flight> {
-  // The header is the only row with something in it that doesn't become a flight.
+  // The header is the only line with something in it that doesn't become a flight.
+  claim if succeeds {
+    result.size == text.lines().count(line => not is_blank_line(line, separator_of(text))) - 1
+  }
+
   spec lines = csv.table_of(text.trim_prefix("\u{feff}"), separator_of(text))
   claim if succeeds { result.size == lines.count(row => not is_blank_row(row)) - 1 }
 
@@ -234,6 +238,12 @@ spec fn text_of(cell: [u8]) -> Str? {
 
 spec fn is_blank_row(row: [List<u8>]) -> Bool {
   every cell in row { text_of(cell) is some(text) and text.is_blank() }
+}
+
+spec fn is_blank_line(line: Str, separator: u8) -> Bool {
+  every cell in csv.cells_of(line.bytes, separator) {
+    text_of(cell) is some(text) and text.is_blank() and not cell.has(separator)
+  }
 }
 
 spec fn cell_of(row: [List<u8>], names: [Text], column: Str) -> Str? {

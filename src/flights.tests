@@ -173,3 +173,77 @@ test "wherever quotes stray into a table, it's refused or keeps all of its fligh
   text = rows.map(row => order.map(i => row[i]).join(separator)).join(["\n", "\r\n"][rng.below(2)])
   expect refusal(text) != "accepted" or parse(text).size == count
 }
+
+// Returns the lines of a table. After its first flight, a cell may be a ditto mark or have quotes
+// of its own, and a row may be blank or have too few or too many cells.
+fn careless_lines(edit rng: random.Rng, separator: Str) -> List<Text> {
+  names: List<Text> = ["bee", "treatment", "pattern", "exit", "note"]
+  flight: List<Text> = ["b", "uv", "0", "10", "calm"]
+  quoted: List<Text> = [`"`, `"`, `"`, `""`, `"a`, `a"`, "\"{separator}\"", "\"a{separator} b\""]
+  var order: List<Int> = [0, 1, 2, 3, 4]
+  rng.shuffle(edit order)
+
+  var lines = [names, flight].map(row => order.map(i => row[i]).join(separator))
+  for _ in 0..rng.between(1, 4) {
+    is_blank = rng.chance(0.2)
+    share_quoted = [0.0, 0.0, 0.2, 1.0][rng.below(4)]
+    cells = List.filled_by([5, 5, 5, 5, 4, 6][rng.below(6)], i => {
+      usual = if is_blank { "" } else { flight[order[i % 5]] }
+      if rng.chance(share_quoted) { quoted[rng.below(quoted.size)] } else { usual }
+    })
+
+    lines.push(cells.join(separator))
+  }
+
+  lines
+}
+
+test "every line that isn't blank becomes one flight, or the table is refused" (seed: u32) {
+  var rng = random.new(seed)
+  for _ in 0..100 {
+    separator = [",", ";", "\t", "|"][rng.below(4)]
+    lines = careless_lines(edit rng, separator)
+    var filled = List<Int>()
+    for at in 1..lines.size {
+      if lines[at].split(separator[0]).any(cell => cell != "" and cell != `""`) {
+        filled.push(at + 1)
+      }
+    }
+
+    text = lines.join(["\n", "\r\n"][rng.below(2)])
+    expect refusal(text) != "accepted" or parse(text).map(flight => flight.line) == filled
+  }
+}
+
+test "a table is refused just as its first bad line would be without the others" (seed: u32) {
+  var rng = random.new(seed)
+  for _ in 0..100 {
+    lines = careless_lines(edit rng, [",", ";", "\t", "|"][rng.below(4)])
+    alone = List.filled_by(lines.size - 2, skipped => {
+      refusal(lines[..2].join("\n") + "\n".repeat(skipped + 1) + lines[skipped + 2])
+    })
+
+    expect refusal(lines.join("\n"))
+      == (alone.first_where(one => one != "accepted") else "accepted")
+  }
+}
+
+test "a line break inside quotes is refused in any row, by the line where it starts" (seed: u32) {
+  var rng = random.new(seed)
+  separator = [",", ";", "\t", "|"][rng.below(4)]
+  blank: List<Text> = List.filled(5, "\"\"")
+  var rows: List<List<Text>> = [
+    blank,
+    blank,
+    ["bee", "treatment", "pattern", "exit", "note"],
+    ["a", "uv", "0", "10", "\"slow{separator} tired\""],
+    blank,
+    ["b", "uv", "0", "20", ""],
+  ]
+  expect refusal(rows.map(row => row.join(separator)).join("\n")) == "accepted"
+
+  at = rng.below(rows.size)
+  edit cell = rows[at][rng.below(5)]
+  cell = "\"" + cell.trim_chars("\"") + ["\n", "\r\n", "\r", "\n\n"][rng.below(4)] + "\""
+  expect refusal(rows.map(row => row.join(separator)).join("\n")).starts_with("line {at + 1}: ")
+}
