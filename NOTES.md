@@ -28,7 +28,8 @@ The owner has settled these, which stay as built. README.md gives each under "Li
    that allows for the room. Nor is a shift to or from that treatment.
 5. Bees that fly both ways along a line are found to prefer that line. Their flights don't cancel.
 6. A shuffle moves whole bees. None is split, lost or copied, and each treatment keeps its size.
-7. No flight is dropped or guessed at. A row that can't be read stops the run, and is named.
+7. No flight is dropped or guessed at. Every line after the header that isn't blank becomes exactly
+   one flight, or the table is refused. A row that can't be read stops the run, and is named.
 8. The counts at the two ends of a line add up to the number of bees, before rounding. A bee that
    repeats all its flights changes neither those counts nor the sign test.
 9. A treatment with no two-ended preference gets no line about ends.
@@ -46,11 +47,10 @@ The owner has settled these, which stay as built. README.md gives each under "Li
 - Angles are rounded to the nearest millionth of a degree as they're read, and a half rounds up.
 - Names of bees, treatments and columns ignore case and the spaces around them. A treatment that's
   spelled in several ways is shown in one of them.
-- A row whose cells are all blank is passed over, whatever its length, even above the header. Any
-  other row has to have as many cells as the header.
-- A quoted cell may have several lines. But if that hides a line that looks like another flight,
-  with the header's number of cells and a number for an angle, the table is refused. Ditto marks do
-  that.
+- A row whose cells are all blank is passed over, whatever its length, even above the header. But
+  one with the table's own separator inside quotes is never blank. Any other row has to have as many
+  cells as the header.
+- A lone CR inside quotes counts as a line break, so it's refused.
 - The header has to name each of the four columns just once. Other columns may share a name.
 - Treatments are listed in order of name. The order of the rows changes no number.
 - A p that equals the level is significant. It's judged before it's rounded for printing, so a

@@ -51,7 +51,7 @@ pub type Problem =
   | missing_column(Text)
   | empty_cell(line: Int, column: Text)
   | not_an_angle(line: Int, column: Text, cell: Text)
-  | joined_rows(line: Int)
+  | line_break_in_quotes(line: Int)
   | no_flights
 
 pub fn Problem.message(self) -> Text {
@@ -62,8 +62,8 @@ pub fn Problem.message(self) -> Text {
     :empty_cell(line, column) => "line {line}: {column} is empty"
     :not_an_angle(line, column, cell) =>
       "line {line}: {column} should be a number of degrees, but is \"{cell}\""
-    :joined_rows(line) => "line {line}: "
-      + `a quote (") joins the rows from here into one. Remove it, or write it as """"`
+    :line_break_in_quotes(line) =>
+      "line {line}: a quote (\") isn't closed on its line. Each row has to be one line"
     :no_flights => "the file has no flights"
   }
 }
@@ -71,164 +71,155 @@ pub fn Problem.message(self) -> Text {
 const columns: List<Text> = ["bee", "treatment", "pattern", "exit"]
 const separators: List<csv.Separator> = [',', ';', '\t', '|']
 
+// A row is one line. To CSV, two ditto marks would make one cell of all the lines between them.
+data Row { line: Int, cells: List<Text> }
+
 pub fn parse(input: [u8]) -> List<Flight> {
   // The whole input is read, and its flights are passed on as they are.
-  claim before read_table(text) { text.bytes == input }
-  claim if succeeds { last read_rows(_, _, _) returned rows and result == rows }
+  claim before read_table(lines, _) { input.utf8() is some(whole) and lines == whole.lines() }
+  claim if succeeds { last read_rows(_, _, _, _) returned rows and result == rows }
 
   text = input.utf8() else fail Problem.not_utf8
-  flights = read_table(text) catch csv.ParseError(reason) { fail Problem.not_csv(reason) }
+  all_lines = text.lines()
+  flights = read_table(all_lines, separator_of(all_lines))
   if flights.is_empty() { fail Problem.no_flights }
   flights
 }
 
-fn read_table(text: Str) -> List<Flight> {
+fn read_table(lines: [Str], separator: csv.Separator) -> List<Flight> {
   // The header is the only line with something in it that doesn't become a flight.
   claim if succeeds {
-    result.size == text.lines().count(line => not is_blank_line(line, separator_of(text))) - 1
+    result.size == lines.count(line => not is_blank_line(line, separator)) - 1
   }
 
-  spec lines = csv.table_of(text.trim_prefix("\u{feff}"), separator_of(text))
-  claim if succeeds { result.size == lines.count(row => not is_blank_row(row)) - 1 }
-
-  separator = separator_of(text)
-  var reader = csv.reader(text, separator)
-  if not next_row(edit reader) { fail Problem.no_flights }
-
-  names = column_names(reader.row)
+  header = first_row(lines, separator) else fail Problem.no_flights
+  names = column_names(header)
   for column in columns {
     if not names.has(column) { fail Problem.missing_column(column) }
-    if names.count(name => name == column) > 1 {
-      fail csv.ParseError { line: reader.line, kind: :duplicate_column }
-    }
+    if names.count(name => name == column) > 1 { fail csv_problem(header.line, :duplicate_column) }
   }
 
-  if flights_on_lines(reader.row, names, separator) > 0 { fail Problem.joined_rows(reader.line) }
-  read_rows(edit reader, names, separator)
+  read_rows(lines, header.line, names, separator)
 }
 
-fn column_names(header: [Text]) -> List<Text> { header.map(name => unicode.name_key(name)) }
+fn csv_problem(line: Int, kind: csv.ErrorKind) -> Problem {
+  :not_csv(csv.ParseError { line, kind })
+}
+
+fn column_names(header: Row) -> List<Text> { header.cells.map(name => unicode.name_key(name)) }
 
 // Returns the separator that finds the most of the four columns in the header, so that what's in
-// the other columns has no say.
-fn separator_of(text: Str) -> csv.Separator {
+// the other columns has no say. A line break in quotes is refused here, since no separator mends
+// it.
+fn separator_of(lines: [Str]) -> csv.Separator {
   best = separators.max_by(separator => {
-    var reader = csv.reader(text, separator)
-    has_header = next_row(edit reader) catch csv.ParseError(_) { false }
-    if has_header { column_names(reader.row).count(name => columns.has(name)) } else { 0 }
+    header = first_row(lines, separator) catch Problem.not_csv(_) { none }
+    if header is some(row) { column_names(row).count(name => columns.has(name)) } else { 0 }
   })
 
   best else panic("there are separators")
 }
 
-// Goes to the next row that isn't blank. Spreadsheets save an empty row as a line of separators.
-fn next_row(edit reader: csv.Reader) -> Bool {
-  proved require not reader.is_exact()
-
-  spec rows = rows_left(old reader)
-  claim not reader.is_exact()
-  claim if succeeds and result {
-    rows == [reader.row.map(cell => cell.bytes)] + rows_left(reader)
+fn first_row(lines: [Str], separator: csv.Separator) -> Row? {
+  claim if succeeds and result is some(row) {
+    1 <= row.line <= lines.size
+      and lines[..row.line].count(line => not is_blank_line(line, separator)) == 1
   }
 
-  claim if succeeds and not result { rows.is_empty() }
-
-  loop {
-    invariant not reader.is_exact() and rows == rows_left(reader)
-
-    spec before = reader
-    if not reader.next() { return false }
-    spec row = reader.row.map(cell => cell.bytes)
-    prove csv.table_of(before.remaining(), before.separator_byte())
-      == [row] + csv.table_of(reader.remaining(), reader.separator_byte())
-    prove is_blank_row(row) == reader.row.all(cell => cell.is_blank())
-    prove rows_left(before)
-      == if is_blank_row(row) { rows_left(reader) } else { [row] + rows_left(reader) }
-
-    if not reader.row.all(cell => cell.is_blank()) { return true }
+  for at, line in lines {
+    if read_row(line, at + 1, separator) is some(row) { return row }
   }
+
+  none
 }
 
-fn read_rows(edit reader: csv.Reader, names: [Text], separator: csv.Separator) -> List<Flight> {
-  proved require not reader.is_exact()
+// Returns none for a blank row. Spreadsheets save an empty row as a line of separators.
+fn read_row(text: Str, line: Int, separator: csv.Separator) -> Row? {
+  claim if succeeds { (result is none) == is_blank_line(text, separator) }
+  claim if succeeds and result is some(row) {
+    row.line == line and row.cells.map(cell => cell.bytes) == cells_in(text, separator)
+  }
 
-  // Each row becomes one flight, with that row's names and angles, or else the run stops.
-  spec rows = rows_left(old reader)
+  // The usual reader would drop a byte-order mark from every line.
+  var reader = csv.reader_with_blank_lines(text, separator)
+  _ = reader.next() catch e {
+    if e.kind == :unclosed_quote { fail Problem.line_break_in_quotes(line) }
+    fail csv_problem(line, e.kind)
+  }
+
+  // A lone CR is a line break too, and the reader only lets it through inside quotes.
+  if text.has('\r') { fail Problem.line_break_in_quotes(line) }
+
+  // A quoted tab is white space, but it's also how two ditto marks read between tabs.
+  if reader.row.all(cell => cell.is_blank() and not cell.has(separator)) { return none }
+  Row { line, cells: reader.row }
+}
+
+fn read_rows(
+  lines: [Str],
+  header_line: Int,
+  names: [Text],
+  separator: csv.Separator,
+) -> List<Flight> {
+  require 0 <= header_line <= lines.size
+
+  // Each line becomes one flight, with that line's number, names and angles, or else the run stops.
+  spec filled = filled_lines(lines, header_line, lines.size, separator)
   claim if succeeds {
-    result.size == rows.size and every i in 0..rows.size {
-      rows[i].size == names.size and result[i].is_read_from(rows[i], names)
+    result.size == filled.size and every i, at in filled {
+      result[i].line == at + 1 and result[i].is_read_from(cells_in(lines[at], separator), names)
     }
   }
 
   var flights = List<Flight>()
-  loop {
-    if not next_row(edit reader) { return flights }
-    if reader.row.size != names.size {
-      fail csv.ParseError { line: reader.line, kind: :wrong_cell_count }
-    }
-
-    if flights_on_lines(reader.row, names, separator) > 1 { fail Problem.joined_rows(reader.line) }
-    flights.push(read_flight(reader, names))
+  for at in header_line..lines.size {
+    row = read_row(lines[at], at + 1, separator) else continue
+    if row.cells.size != names.size { fail csv_problem(row.line, :wrong_cell_count) }
+    flights.push(read_flight(row, names))
   }
-}
 
-// To CSV, two stray quotes, such as ditto marks, make one cell of all the rows between them. If a
-// row has several lines, this counts those that would pass for flights without its quotes.
-fn flights_on_lines(row: [Text], names: [Text], separator: csv.Separator) -> Int {
-  if not row.any(cell => cell.has('\n')) { return 0 }
-
-  row.join("{Char(separator)}").lines().count(line => {
-    cells = line.split(separator).list()
-    cells.size == names.size and ["pattern", "exit"].any(column => {
-      angle.parse(unicode.trim(cells[position_of(column, names)])) is not none
-    })
-  })
+  flights
 }
 
 fn position_of(column: Str, names: [Text]) -> Int {
   names.find_where(name => name == column) else panic("the header has every column")
 }
 
-fn read_flight(reader: csv.Reader, names: [Text]) -> Flight {
-  spec row = reader.row.map(cell => cell.bytes)
-  claim succeeds == is_readable(row, names)
+fn read_flight(row: Row, names: [Text]) -> Flight {
+  proved require row.cells.size == names.size
+
+  spec cells = row.cells.map(cell => cell.bytes)
+  claim succeeds == is_readable(cells, names)
   claim if succeeds {
-    result.is_read_from(row, names) and result.line == reader.line
+    result.is_read_from(cells, names) and result.line == row.line
   }
 
   claim if succeeds {
     result.bee == Name(result.bee.text) and result.treatment == Name(result.treatment.text)
   }
 
-  claim if fails Problem.empty_cell(line, _) | Problem.not_an_angle(line, _, _) {
-    line == reader.line
-  }
+  claim if fails Problem.empty_cell(line, _) | Problem.not_an_angle(line, _, _) { line == row.line }
 
   Flight {
-    bee: Name(read_cell(reader, names, "bee")),
-    treatment: Name(read_cell(reader, names, "treatment")),
+    bee: Name(read_cell(row, names, "bee")),
+    treatment: Name(read_cell(row, names, "treatment")),
     departure: Departure(
-      exit: read_angle(reader, names, "exit"),
-      pattern: read_angle(reader, names, "pattern"),
+      exit: read_angle(row, names, "exit"),
+      pattern: read_angle(row, names, "pattern"),
     ),
-    line: reader.line,
+    line: row.line,
   }
 }
 
-fn read_cell(reader: csv.Reader, names: [Text], column: Str) -> Text {
-  cell = unicode.trim(reader.row[position_of(column, names)])
-  if cell.is_empty() { fail Problem.empty_cell(reader.line, column) }
+fn read_cell(row: Row, names: [Text], column: Str) -> Text {
+  cell = unicode.trim(row.cells[position_of(column, names)])
+  if cell.is_empty() { fail Problem.empty_cell(row.line, column) }
   cell
 }
 
-fn read_angle(reader: csv.Reader, names: [Text], column: Str) -> Angle {
-  cell = read_cell(reader, names, column)
-  angle.parse(cell) else fail Problem.not_an_angle(reader.line, column, cell)
-}
-
-// The rows that the reader has yet to read, without those whose cells are all blank.
-spec fn rows_left(reader: csv.Reader) -> List<List<List<u8>>> {
-  csv.table_of(reader.remaining(), reader.separator_byte()).filter(row => not is_blank_row(row))
+fn read_angle(row: Row, names: [Text], column: Str) -> Angle {
+  cell = read_cell(row, names, column)
+  angle.parse(cell) else fail Problem.not_an_angle(row.line, column, cell)
 }
 
 // The table's cells are bytes of any length, and the functions on text have a limit.
@@ -236,12 +227,16 @@ spec fn text_of(cell: [u8]) -> Str? {
   if cell.size <= Size.max_items() { cell.utf8() } else { none }
 }
 
-spec fn is_blank_row(row: [List<u8>]) -> Bool {
-  every cell in row { text_of(cell) is some(text) and text.is_blank() }
+spec fn cells_in(line: Str, separator: u8) -> List<List<u8>> { csv.cells_of(line.bytes, separator) }
+
+// The positions, from `start` up to `end`, of the lines that aren't blank.
+spec fn filled_lines(lines: [Str], start: Int, end: Int, separator: u8) -> List<Int> {
+  range_list(start, end)
+    .filter(at => lines.get(at) is some(line) and not is_blank_line(line, separator))
 }
 
 spec fn is_blank_line(line: Str, separator: u8) -> Bool {
-  every cell in csv.cells_of(line.bytes, separator) {
+  every cell in cells_in(line, separator) {
     text_of(cell) is some(text) and text.is_blank() and not cell.has(separator)
   }
 }
@@ -265,7 +260,8 @@ spec fn is_readable(row: [List<u8>], names: [Text]) -> Bool {
 }
 
 spec fn Flight.is_read_from(self, row: [List<u8>], names: [Text]) -> Bool {
-  cell_of(row, names, "bee") == @bee.text
+  row.size == names.size
+    and cell_of(row, names, "bee") == @bee.text
     and cell_of(row, names, "treatment") == @treatment.text
     and angle_of(row, names, "exit") is some(exit)
     and angle_of(row, names, "pattern") is some(pattern)

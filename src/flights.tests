@@ -31,7 +31,7 @@ test "other columns are ignored, whatever their names" {
 }
 
 test "a blank row is passed over, however many cells it has, and above the header too" {
-  blank = each("  \n", ",,\n", ",,,\n", ",,,,,,\n")
+  blank = each("  \n", ",,\n", ",,,\n", ",,,,,,\n", `"","","",""` + "\n", "\"\t\",\" \"\n")
   expect refusal(header + "a,uv,0,1\n" + blank) == "accepted"
   expect refusal(blank + header + "a,uv,0,1\n") == "accepted"
 }
@@ -51,11 +51,11 @@ test "a row that can't be read is named" {
 test "two ditto marks don't swallow the flights between them" {
   rows = "a,uv,0,1,windy\nb,uv,0,2,\"\nc,uv,0,3,\nd,uv,0,4,\"\ne,uv,0,5,\n"
   expect refusal("bee,treatment,pattern,exit,note\n" + rows)
-    == `line 3: a quote (") joins the rows from here into one. Remove it, or write it as """"`
+    == `line 3: a quote (") isn't closed on its line. Each row has to be one line`
 }
 
-test "a note of several lines may be full of commas and numbers" {
-  note = "\"wind, sun, cloud, rain, fog\nstops at 1, 2, 3, 4\nwet, slow, cold, old, lost\""
+test "a note may be full of commas and numbers" {
+  note = "\"wind, sun, cloud, rain, fog. stops at 1, 2, 3, 4. wet, slow, cold, old, lost\""
   expect refusal("bee,treatment,pattern,exit,note\na,uv,0,1,{note}\n") == "accepted"
   expect refusal("note,bee,treatment,pattern,exit\n{note},a,uv,0,1\n") == "accepted"
 }
@@ -89,9 +89,9 @@ fn blank_rows(edit rng: random.Rng, separator: Str, ending: Str) -> Text {
   text
 }
 
-// A table with its columns in any order, and with blank rows and notes of two lines in it, so that
-// a row's line can't be told from its position. Its other columns may share a name, or be full of
-// another separator. If `bad_flight` is given, its exit is a word.
+// A table with its columns in any order, and with blank rows in it, so that a row's line can't be
+// told from its position. Its other columns may share a name, or be full of separators. If
+// `bad_flight` is given, its exit is a word.
 fn untidy_table(seed: u32, count: Int, bad_flight: Int?) -> (Text, List<Flight>) {
   var rng = random.new(seed)
   separator = [",", ";", "\t", "|"][rng.below(4)]
@@ -129,7 +129,7 @@ fn untidy_table(seed: u32, count: Int, bad_flight: Int?) -> (Text, List<Flight>)
       if bad_flight == number { "lost" } else { "{exit}" },
     ]
     for _ in 4..names.size {
-      cells.push(["", "#", "\"slow;\n tired, wet\"", list][rng.below(4)])
+      cells.push(["", "#", "\"slow;\t tired| wet, cold\"", list][rng.below(4)])
     }
 
     text.add(order.map(i => cells[i]).join(separator) + ending)
