@@ -99,6 +99,11 @@ test "a note of several lines is refused" with scenarios {
   expect_refusal(noted_header + "a,uv,0,10,\"slow\nand tired\"\nb,uv,0,15,\n", line: 2)
 }
 
+test "a ditto mark that a spreadsheet saved isn't a bee" with scenarios {
+  rows = `a,uv,0,10 """",uv,0,20 b,uv,0,15 """",uv,0,12 c,uv,0,5 """",uv,0,8 `
+  expect_refusal(header + rows.replace(" ", "\n"), line: 3)
+}
+
 test "a missing file exits with 2" with scenarios {
   with_tool(() => {
     expect run_command("x")
