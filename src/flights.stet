@@ -250,11 +250,17 @@ spec fn angle_of(row: [List<u8>], names: [Text], column: Str) -> Int? {
   angle.angle_in(try cell_of(row, names, column))
 }
 
+spec fn is_name(text: Str) -> Bool {
+  any char in text.char_list() {
+    not char.is_space() and char is not '"' | '\'' | '“' | '”' | '‘' | '’' | '\u{3003}'
+  }
+}
+
 spec fn is_readable(row: [List<u8>], names: [Text]) -> Bool {
   cell_of(row, names, "bee") is some(bee)
-    and bee != ""
+    and is_name(bee)
     and cell_of(row, names, "treatment") is some(treatment)
-    and treatment != ""
+    and is_name(treatment)
     and angle_of(row, names, "exit") is not none
     and angle_of(row, names, "pattern") is not none
 }

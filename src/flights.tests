@@ -247,3 +247,35 @@ test "a line break inside quotes is refused in any row, by the line where it sta
   cell = "\"" + cell.trim_chars("\"") + ["\n", "\r\n", "\r", "\n\n"][rng.below(4)] + "\""
   expect refusal(rows.map(row => row.join(separator)).join("\n")).starts_with("line {at + 1}: ")
 }
+
+test "a name needs something besides spaces and ditto marks" (seed: u32) {
+  var rng = random.new(seed)
+  marks = "\"'“”‘’\u{3003}".char_list()
+  spaces = " \t\u{a0}\u{3000}".char_list()
+  others = "5a+/-.`é".char_list()
+  var chars = List.filled_by(rng.between(1, 3), _ => marks[rng.below(marks.size)])
+  for _ in 0..rng.below(3) { chars.push(spaces[rng.below(spaces.size)]) }
+  is_name = rng.chance(0.5)
+  if is_name { chars.push(others[rng.below(others.size)]) }
+  rng.shuffle(edit chars)
+
+  cell = "\"" + chars.map(char => "{char}").join("").replace(`"`, `""`) + "\""
+  for (column, row) in [("bee", "{cell},uv,0,1"), ("treatment", "b,{cell},0,1")] {
+    expect refusal(header + "a,uv,0,1\n" + row)
+      == if is_name {
+        "accepted"
+      } else {
+        "line 3: {column} has only ditto marks. Write the name out"
+      }
+  }
+}
+
+test "names that are mostly marks stay valid" {
+  name = each("+/-", "5'", "-", `"5"""`, "“a”")
+  expect refusal(header + "{name},{name},0,1\n") == "accepted"
+}
+
+test "a ditto mark that isn't a quoted cell is never just told to become one" {
+  row = each(`a, ",0,1`, `a,uv,0, "`, `",uv,0,"1"`)
+  expect refusal(header + row).ends_with("). If it's a ditto mark, write the value out instead")
+}
