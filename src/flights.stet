@@ -50,6 +50,7 @@ pub type Problem =
   | not_csv(csv.ParseError)
   | missing_column(Text)
   | empty_cell(line: Int, column: Text)
+  | only_dittos(line: Int, column: Text)
   | not_an_angle(line: Int, column: Text, cell: Text)
   | line_break_in_quotes(line: Int)
   | no_flights
@@ -57,9 +58,13 @@ pub type Problem =
 pub fn Problem.message(self) -> Text {
   match self {
     :not_utf8 => "the file isn't UTF-8 text"
+    // The reader's own advice is to double the quote, which would only save a ditto mark.
+    :not_csv(reason) if reason.kind is :bare_quote | :text_after_quote =>
+      "{reason}. If it's a ditto mark, write the value out instead"
     :not_csv(reason) => "{reason}"
     :missing_column(column) => "the header has no column named {column}"
     :empty_cell(line, column) => "line {line}: {column} is empty"
+    :only_dittos(line, column) => "line {line}: {column} has only ditto marks. Write the name out"
     :not_an_angle(line, column, cell) =>
       "line {line}: {column} should be a number of degrees, but is \"{cell}\""
     :line_break_in_quotes(line) =>
@@ -198,11 +203,15 @@ fn read_flight(row: Row, names: [Text]) -> Flight {
     result.bee == Name(result.bee.text) and result.treatment == Name(result.treatment.text)
   }
 
-  claim if fails Problem.empty_cell(line, _) | Problem.not_an_angle(line, _, _) { line == row.line }
+  claim if fails Problem.empty_cell(line, _)
+      | Problem.only_dittos(line, _)
+      | Problem.not_an_angle(line, _, _) {
+    line == row.line
+  }
 
   Flight {
-    bee: Name(read_cell(row, names, "bee")),
-    treatment: Name(read_cell(row, names, "treatment")),
+    bee: read_name(row, names, "bee"),
+    treatment: read_name(row, names, "treatment"),
     departure: Departure(
       exit: read_angle(row, names, "exit"),
       pattern: read_angle(row, names, "pattern"),
@@ -216,6 +225,18 @@ fn read_cell(row: Row, names: [Text], column: Str) -> Text {
   if cell.is_empty() { fail Problem.empty_cell(row.line, column) }
   cell
 }
+
+// Taken as a name, a ditto mark would gather the rows that have it into one more bee or treatment.
+fn read_name(row: Row, names: [Text], column: Str) -> Name {
+  cell = read_cell(row, names, column)
+  if cell.chars.all(char => char.is_space() or is_ditto_mark(char)) {
+    fail Problem.only_dittos(row.line, column)
+  }
+
+  Name(cell)
+}
+
+fn is_ditto_mark(char: Char) -> Bool { char is '"' | '\'' | '“' | '”' | '‘' | '’' | '\u{3003}' }
 
 fn read_angle(row: Row, names: [Text], column: Str) -> Angle {
   cell = read_cell(row, names, column)
