@@ -235,6 +235,17 @@ test "a treatment with no preference at the level has no shift, and the others k
   ])
 }
 
+test "with three exits the models tie, and the single direction is chosen" with scenarios {
+  last_bee = each("f,uv,0,210", "f,uv,0,210 f,uv,0,210 f,uv,0,210", "1,uv,0,210")
+  rows = """
+    a,uv,0,90 b,uv,0,90 c,uv,0,90 d,uv,0,90 e,uv,0,90 {last_bee}
+    b1,blue,0,330 b2,blue,0,330 b3,blue,0,330 b4,blue,0,330 b5,blue,0,330 b6,blue,0,330
+    """
+  expect analyze(header + rows.replace(" ", "\n"), Options { file: none })
+    .contains("Single-direction preference. Mean heading: 100.9°.\n")
+  expect_shifts("", rows, ["Shift from blue to uv: +130.9°."])
+}
+
 // The rules in NOTES.md, tried on the whole report. Angles are in tenths of a degree.
 data Row { bee: Int, treatment: Int, pattern: Int, exit: Int }
 
