@@ -347,6 +347,50 @@ test "a bee that flies everything three times changes only the count of flights"
     == without_flight_counts(report_for(rows))
 }
 
+// The bees choose among a few evenly spaced exits, so their results often tie.
+fn maze_experiment(edit rng: random.Rng) -> List<Row> {
+  exits = [2, 3, 3, 3, 4, 5, 6, 12][rng.below(8)]
+  favorite = rng.below(3600)
+  var rows = List<Row>()
+  for bee in 0..rng.between(4, 14) {
+    for _ in 0..rng.between(1, 4) {
+      turn = if rng.chance(0.6) { 0 } else { 3600 / exits * rng.below(exits) }
+      rows.push(Row { bee, treatment: 0, pattern: 0, exit: favorite + turn })
+    }
+  }
+
+  rows
+}
+
+// Gives each of up to forty bees a new name, and has each repeat all its flights up to seven times.
+fn renamed_and_repeated(edit rng: random.Rng, rows: [Row]) -> List<Row> {
+  var names = List.filled_by(40, i => i)
+  rng.shuffle(edit names)
+  times = names.map(_ => rng.between(1, 7))
+  rows.flat_map(row => List.filled(times[row.bee], Row { ..row, bee: names[row.bee] }))
+}
+
+fn verdict_for(rows: [Row], alpha: summary.Alpha) -> Text { section_for(rows, alpha).lines()[1] }
+
+test "new names and repeats never change the preference, even if the models tie" (seed: u32) {
+  var rng = random.new(seed)
+  rows = maze_experiment(edit rng)
+  changed = renamed_and_repeated(edit rng, rows)
+  for alpha in [0.05, 0.5] {
+    expect verdict_for(changed, alpha) == verdict_for(rows, alpha)
+  }
+}
+
+test "new names and repeats never change the preference, even if p equals the level" (seed: u32) {
+  var rng = random.new(seed)
+  rows = if rng.chance(0.5) { maze_experiment(edit rng) } else { one_treatment(edit rng) }
+  changed = renamed_and_repeated(edit rng, rows)
+  for level in p_values_for(rows).flat_map(p_value => [p_value, p_value.nextafter(0.0)]) {
+    alpha = summary.Alpha.of(level) else continue
+    expect verdict_for(changed, alpha) == verdict_for(rows, alpha)
+  }
+}
+
 // Here the room draws some of the bees, and many angles tie.
 fn room_experiment(edit rng: random.Rng) -> List<Row> {
   tenth = angle.degree / 10
