@@ -42,6 +42,8 @@ The owner has settled these, which stay as built. README.md gives each under "Li
     first sentence and the lines about the room. It refuses the same tables as `--from pattern`.
 14. `--shifts` only adds lines at the end of the report. Without it, the report has no shifts.
 15. A shift is never more than 180° either way, or 90° for lines.
+16. Renaming a bee, or a bee repeating all its flights, never changes which kind of preference a
+    treatment has.
 
 ## Other rules
 - Angles are rounded to the nearest millionth of a degree as they're read, and a half rounds up.

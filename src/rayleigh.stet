@@ -11,8 +11,9 @@ pub fn p_value(bee_vectors: [Vector]) -> F64 {
   // A lone bee has no other to agree with, and bees with no direction have nothing to agree on.
   if bee_vectors.size < 2 or bee_vectors.all(bee => bee.squared_length() == 0.0) { return 1.0 }
 
+  // The sum is exact so that the order of the bees, which is by name, can't change p.
   n = F64(bee_vectors.size)
-  mean_square = math.sum_of(bee_vectors, bee => bee.squared_length()) / n
+  mean_square = math.exact_sum(bee_vectors.map(bee => bee.squared_length())) / n
 
   // This is the approximation in Zar's Biostatistical Analysis, which also suits small samples.
   squared_resultant = n * n * vector.mean(bee_vectors).squared_length() / mean_square

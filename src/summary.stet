@@ -81,14 +81,16 @@ pub fn doubled_p_value(vectors: [Vector]) -> F64 {
   min(2.0 * rayleigh.p_value(vectors), 1.0)
 }
 
-// Both models have two parameters, so their likelihoods can be compared as they are. Identical
-// headings fit both infinitely well, and that tie goes to the single direction.
+// Both models have two parameters, so the one with the higher likelihood wins, and that's the one
+// with the longer mean. Headings that are identical or 120° apart fit both equally well, apart from
+// rounding, and a tie goes to the single direction.
 fn choose_model(single_direction: Evidence, two_ended: Evidence, alpha: Alpha) -> Model? {
+  lead = two_ended.fit.mean_length - single_direction.fit.mean_length
   match (single_direction.p_value <= alpha, two_ended.p_value <= alpha) {
     (false, false) => none
     (true, false) => :single_direction
     (false, true) => :two_ended
-    (true, true) if two_ended.fit.log_likelihood > single_direction.fit.log_likelihood => :two_ended
+    (true, true) if lead > von_mises.rounding_noise => :two_ended
     (true, true) => :single_direction
   }
 }

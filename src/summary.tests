@@ -44,6 +44,14 @@ test "if both models are significant, the better fit wins, and not the lower p" 
   expect verdict(bees) == (Model.two_ended, 90 * degree)
 }
 
+// By a separate program, each flight that's a microdegree further adds 0.33 billionths to the lead.
+test "a line has to lead by more than a billionth" {
+  for (further, model) in [(0, Model.single_direction), (3, :single_direction), (4, :two_ended)] {
+    stray = with_headings(List.filled_by(25, i => 210 * degree + if i < further { 1 } else { 0 }))
+    expect verdict(one_flight_each([90, 90, 90, 90, 90]) + [stray])?.0 == model
+  }
+}
+
 test "identical headings are a single direction, from four bees up" {
   expect verdict(one_flight_each([200, 200, 200])) is none
   expect verdict(one_flight_each([200, 200, 200, 200])) == (Model.single_direction, 200 * degree)

@@ -1,5 +1,4 @@
 // Headings are averaged as vectors, which is why 350° and 10° have a mean of 0° and not 180°.
-import math
 import ./angle { Angle }
 
 pub data Vector { x: F64, y: F64 }
@@ -11,11 +10,25 @@ pub fn unit(direction: Angle) -> Vector {
   Vector { x: radians.cos(), y: radians.sin() }
 }
 
+// The mean is the same to the last bit in any order, and however often the whole list is repeated.
+// Otherwise a bee's name or its repeats could tip a verdict that's on the edge.
 pub fn mean(vectors: [Vector]) -> Vector {
   require vectors.size > 0
 
-  count = F64(vectors.size)
-  Vector { x: math.sum_of(vectors, v => v.x) / count, y: math.sum_of(vectors, v => v.y) / count }
+  Vector { x: mean_of(vectors, v => v.x), y: mean_of(vectors, v => v.y) }
+}
+
+// These steps are finer than a unit vector's rounding. An Int holds a component of up to 8 in them.
+const steps_per_unit = F64(1 << 60)
+
+// Adds up whole steps, since a sum of floats rounds differently in each order.
+fn mean_of(vectors: [Vector], component: fn(Vector) -> F64) -> F64 {
+  var total: i128 = 0
+  for one in vectors {
+    total += (component(one) * steps_per_unit).to_int() else panic("no vector is longer than 4")
+  }
+
+  F64(Int(total / vectors.size)) / steps_per_unit
 }
 
 pub fn Vector.minus(self, other: Vector) -> Vector { Vector { x: @x - other.x, y: @y - other.y } }
