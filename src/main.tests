@@ -246,6 +246,24 @@ test "with three exits the models tie, and the single direction is chosen" with 
   expect_shifts("", rows, ["Shift from blue to uv: +130.9°."])
 }
 
+test "half of the bees aren't called most, and leave the shift as lines" with scenarios {
+  rows = """
+    b1,blue,0,35, b1,blue,0,45, b2,blue,0,37, b2,blue,0,43, b3,blue,0,39, b3,blue,0,41,
+    b4,blue,0,41, b4,blue,0,39, b5,blue,0,43, b5,blue,0,37, b6,blue,0,45, b6,blue,0,35,
+    "","","","","" b7,blue,0,37, b7,blue,0,223, b8,blue,0,38, b8,blue,0,222, b9,blue,0,39,
+    b9,blue,0,221, b10,blue,0,40, b10,blue,0,220, b11,blue,0,41, b11,blue,0,219, b12,blue,0,42,
+    b12,blue,0,218, u1,uv,0,225,"slow,tired" u1,uv,0,227, u2,uv,0,228,"slow,tired" u2,uv,0,230,
+    u3,uv,0,230,"slow,tired" u3,uv,0,232, u4,uv,0,233,"slow,tired" u4,uv,0,235,
+    """
+  with_tool(() => {
+    output = run_command("--shifts", input: noted_header + rows.replace(" ", "\n")).stdout
+    expect output.contains(
+      "9.00 and 3.00. Of the 6 bees that favor an end, most favor 40.0° (p = 0.0313).\n"
+    )
+    expect output.ends_with("  Shift from blue to uv: +10.0° (as lines).\n")
+  })
+}
+
 // The rules in NOTES.md, tried on the whole report. Angles are in tenths of a degree.
 data Row { bee: Int, treatment: Int, pattern: Int, exit: Int }
 
