@@ -139,10 +139,13 @@ test "just a two-ended preference has a line about ends, which matches the plain
     counts = means.map(end => math.sum_of(bees, one => plain_share(one, end)))
     favoring = means.map(end => bees.count(one => plain_share(one, end) > 0.5))
     p_value = plain_sign_test(favoring[0], favoring[1])
+    favored = if favoring[0] > favoring[1] { 0 } else { 1 }
     finding = if p_value > alpha {
       "Neither end is significantly favored"
+    } else if F64(favoring[favored]) / F64(bees.size) > 0.5 {
+      "Most bees favor {degrees(means[favored])}"
     } else {
-      "Most bees favor {degrees(means[if favoring[0] > favoring[1] { 0 } else { 1 }])}"
+      "Of the {favoring.sum()} bees that favor an end, most favor {degrees(means[favored])}"
     }
 
     line = text.lines()[3]
@@ -156,6 +159,31 @@ test "just a two-ended preference has a line about ends, which matches the plain
     p_text = if p_value < 0.0001 { "< 0.0001" } else { "= {p_value.to_fixed(4)}" }
     expect ending == "{finding} (p {p_text})."
   }
+}
+
+type BeeCount = Int where 0 <= it <= 30
+
+test "most bees are said to favor an end only if they outnumber all the others" (
+  near: BeeCount,
+  far: BeeCount,
+  split: BeeCount,
+) {
+  bees = List.filled(near, bee([40]))
+    + List.filled(far, bee([220]))
+    + List.filled(split + 1, bee([40, 220]))
+  text = section_of(bees, 0.5)
+  is_significant = plain_sign_test(near, far) <= 0.5
+  for (count, other, end) in [(near, far, "40.0°"), (far, near, "220.0°")] {
+    is_most = count > other + split + 1
+    expect text.contains("Most bees favor {end}") == (is_significant and is_most)
+    expect text.contains("Of the {near + far} bees that favor an end, most favor {end}")
+      == (is_significant and count > other and not is_most)
+  }
+}
+
+test "a large number of bees that favor an end is written as it is in the title" {
+  bees = List.filled(1000, bee([40])) + List.filled(1000, bee([40, 220]))
+  expect section_of(bees).contains("Of the 1,000 bees that favor an end, most favor 40.0°")
 }
 
 // Returns, for each of 300 experiments that's called two-ended, whether an end is named as well.
