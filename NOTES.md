@@ -65,6 +65,7 @@ The owner has settled these, which stay as built. README.md gives each under "Li
   from it, for a line), the mean is given and the arc is "too wide to determine".
 - A flight is at right angles to a line if it's exactly 90° from the mean heading, with both in
   whole millionths of a degree. The printed mean, which is rounded to a tenth, plays no part.
+- In "Of the 1,000 bees that favor an end", the number has commas, as it does in a title.
 - The angle between a link's mean and the usual mean is rounded to a millionth of a degree before
   it's compared with 90°. A link's mean is zero if it's shorter than a billionth, as a bee's is.
 - A rose has twelve sectors, centered on 0°, 30° and so on. A heading on a border goes to the

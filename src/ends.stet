@@ -1,12 +1,48 @@
 // Counts the bees at the ends of a line, and tests whether most of them favor one.
 import ./angle { Angle }
 import ./bees { Bee }
+import ./summary { Alpha }
 
 // In `weight`, a bee is shared equally among its flights. `favoring` counts the bees that have more
 // than half of their weight here.
 pub data End { direction: Angle, weight: F64, favoring: Size }
 
-pub fn count(bees: [Bee], direction: Angle) -> End {
+// The sign test leaves out the bees that are evenly split, so the end that it finds may be favored
+// by half of all the bees, or fewer.
+pub type Finding = neither | most_bees(end: Angle) | most_that_favor_one(end: Angle)
+
+pub data Balance { first: End, second: End, p_value: F64, finding: Finding }
+
+// `direction` is the line's first end.
+pub fn balance(bees: [Bee], direction: Angle, alpha: Alpha) -> Balance {
+  claim (result.finding is not :neither) == (result.p_value <= alpha)
+
+  // Most bees are said to favor an end just if p is significant and more than half of all of them
+  // do.
+  claim every end in [direction, angle.opposite(direction)] {
+    (result.finding == :most_bees(end))
+      == (result.p_value <= alpha and 2 * bees.count(bee => favors(bee, end)) > bees.size)
+  }
+
+  claim if result.finding is :most_bees(end) {
+    end == direction or end == angle.opposite(direction)
+  }
+
+  proof at_most_one_majority(bees, direction)
+  first = count(bees, direction)
+  second = count(bees, angle.opposite(direction))
+  p_value = sign_test(first.favoring, second.favoring)
+  favored = if first.favoring > second.favoring { first } else { second }
+  finding: Finding = match (p_value <= alpha, 2 * favored.favoring > bees.size) {
+    (false, _) => :neither
+    (true, true) => :most_bees(favored.direction)
+    (true, false) => :most_that_favor_one(favored.direction)
+  }
+
+  Balance { first, second, p_value, finding }
+}
+
+fn count(bees: [Bee], direction: Angle) -> End {
   claim result.direction == direction
   claim result.favoring == bees.count(bee => favors(bee, direction))
 
@@ -42,6 +78,16 @@ pub proof fn ends_share_the_whole_bee(bee: Bee, end: Angle) {
   claim not (favors(bee, end) and favors(bee, angle.opposite(end)))
 }
 
+proof fn at_most_one_majority(bees: [Bee], end: Angle) {
+  claim bees.count(bee => favors(bee, end)) + bees.count(bee => favors(bee, angle.opposite(end)))
+    <= bees.size
+
+  if bees.last() is some(last) {
+    ends_share_the_whole_bee(last, end)
+    at_most_one_majority(bees[..bees.size - 1], end)
+  }
+}
+
 spec fn headings_of(bee: Bee) -> [Angle] { bee.departures.map(departure => departure.heading) }
 
 spec fn repeated(headings: [Angle], times: Int) -> [Angle] {
@@ -71,7 +117,7 @@ proof fn repeats_multiply(headings: [Angle], times: Int, end: Angle) {
 }
 
 // The exact two-sided sign test: twice the chance that a fair coin gives one end so few bees.
-pub fn sign_test(first: Size, second: Size) -> F64 {
+fn sign_test(first: Size, second: Size) -> F64 {
   claim if first == second { result == 1.0 }
 
   // A tail that reaches the middle is half of all the outcomes, or more.

@@ -30,7 +30,7 @@ pub fn write(
   }
 
   // Bees are counted at the ends of a line only if it's their own two-ended preference.
-  claim before ends.count(counted, _) {
+  claim before ends.balance(counted, _, _) {
     last summary.summarize(summarized, _) returned found
       and summarized == counted
       and found.preference?.model == Model.two_ended
@@ -135,21 +135,19 @@ fn span(arc: Arc) -> Text { "{degrees(arc.from)} to {degrees(arc.to)}" }
 fn ends_line(bees: [Bee], preference: Preference?, alpha: Alpha) -> Text {
   claim result.is_empty() == (preference?.model != Model.two_ended)
 
-  means = mean_headings(preference)
-  if means.size < 2 { return "" }
-
-  first = ends.count(bees, means[0])
-  second = ends.count(bees, means[1])
-  p_value = ends.sign_test(first.favoring, second.favoring)
-  finding = if p_value <= alpha {
-    favored = if first.favoring > second.favoring { first } else { second }
-    "Most bees favor {degrees(favored.direction)}"
-  } else {
-    "Neither end is significantly favored"
+  some(Preference { model: :two_ended, mean, .. }) = preference else return ""
+  ends.Balance { first, second, p_value, finding } = ends.balance(bees, mean, alpha)
+  words = match finding {
+    :neither => "Neither end is significantly favored"
+    :most_bees(end) => "Most bees favor {degrees(end)}"
+    :most_that_favor_one(end) => {
+      favoring = (first.favoring + second.favoring).with_noun("bee", "bees")
+      "Of the {favoring} that favor an end, most favor {degrees(end)}"
+    }
   }
 
   counts = "{first.weight.to_fixed(2)} and {second.weight.to_fixed(2)}"
-  "Bees at each end: {counts}. {finding} ({p_in_words(p_value)}).\n"
+  "Bees at each end: {counts}. {words} ({p_in_words(p_value)}).\n"
 }
 
 fn room_lines(bees: [Bee], preference: Preference?, alpha: Alpha, origin: Origin) -> Text {
