@@ -264,6 +264,20 @@ test "half of the bees aren't called most, and leave the shift as lines" with sc
   })
 }
 
+test "one stray bee doesn't hide a reversal, and an even line still shifts as one" with scenarios {
+  rows = """
+    b1,blue,0,202 b2,blue,0,205 b3,blue,0,208 b4,blue,0,210 b5,blue,0,210 b6,blue,0,212
+    b7,blue,0,215 b8,blue,0,218 b9,blue,0,30 u1,uv,0,22 u2,uv,0,26 u3,uv,0,29 u4,uv,0,31 u5,uv,0,34
+    u6,uv,0,38 w1,white,0,45 w2,white,0,50 w3,white,0,55 w4,white,0,226 w5,white,0,230
+    w6,white,0,234
+    """
+  expect_shifts("", rows, [
+    "Shift from blue to uv: +180.0°.",
+    "Shift from blue to white: +20.0° (as lines).",
+    "Shift from uv to white: +20.0° (as lines).",
+  ])
+}
+
 // The rules in NOTES.md, tried on the whole report. Angles are in tenths of a degree.
 data Row { bee: Int, treatment: Int, pattern: Int, exit: Int }
 
