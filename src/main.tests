@@ -643,18 +643,39 @@ fn shifts_for(rows: [Row], alpha: summary.Alpha = 0.05, from: flights.Origin = :
     else panic("the option only adds lines")
 }
 
-// Returns a treatment's first mean heading as it's printed, and whether it's the end of a line.
+// Returns the end that most of a treatment's bees are said to favor, or else its first mean
+// heading, as it's printed. The Bool is true if that's no more than one end of a line.
 fn printed_mean(output: Str, name: Str) -> (F64, Bool)? {
-  verdict = (output.cut_text("\n{name}: n = ").1 else panic("it has a section")).lines()[1]
-  mean = (try verdict.cut_text(": ").1).cut_text("°").0
-  (mean.to_float() else panic("a mean is a number"), verdict.contains("Two-ended"))
+  section = (output.cut_text("\n{name}: n = ").1 else panic("it has a section")).lines()
+  favored = section[3].cut_text("Most bees favor ").1
+  mean = (favored else try section[1].cut_text(": ").1).cut_text("°").0
+  is_line = section[1].contains("Two-ended") and favored is none
+  (mean.to_float() else panic("a mean is a number"), is_line)
+}
+
+// In each treatment, some share of the flights go the opposite way to the others.
+fn experiment_with_strays(edit rng: random.Rng) -> List<Row> {
+  var rows = List<Row>()
+  for treatment in 0..rng.between(2, 4) {
+    direction = rng.below(3600)
+    reversed = [0.0, 0.05, 0.15, 0.3, 0.5][rng.below(5)]
+    flights_each = rng.between(1, 2)
+    for bee in 0..rng.between(3, 16) {
+      for _ in 0..flights_each {
+        exit = direction + rng.between(-150, 150) + if rng.chance(reversed) { 1800 } else { 0 }
+        rows.push(Row { bee: 100 * treatment + bee, treatment, pattern: 0, exit })
+      }
+    }
+  }
+
+  rows
 }
 
 test "just the pairs with two printed means have a shift, which leads from one to the other" (
   seed: u32,
 ) {
   var rng = random.new(seed)
-  rows = experiment(edit rng)
+  rows = each(experiment(edit rng), experiment_with_strays(edit rng))
   alpha = [0.001, 0.05, 0.999][rng.below(3)]
   output = report_for(rows, alpha)
   shifts = shifts_for(rows, alpha).lines()
@@ -681,7 +702,7 @@ test "just the pairs with two printed means have a shift, which leads from one t
 
 test "full turns, turning single flights, the rows' order and repeats change no shift" (seed: u32) {
   var rng = random.new(seed)
-  var rows = experiment(edit rng)
+  var rows = each(experiment(edit rng), experiment_with_strays(edit rng))
   before = shifts_for(rows)
   turned = rows.map(row => {
     turn = rng.below(3600)
@@ -693,6 +714,20 @@ test "full turns, turning single flights, the rows' order and repeats change no 
   rng.shuffle(edit rows)
   repeats = rows.filter(row => row.bee == rows[0].bee)
   expect shifts_for(rows + repeats + repeats) == before
+}
+
+test "bees that mostly fly one way shift by just as much as they're turned, strays and all" (
+  seed: u32,
+) {
+  var rng = random.new(seed)
+  rows = experiment_with_strays(edit rng).filter(row => row.treatment == 0)
+  report = report_for(rows)
+  if not report.contains("Most bees favor") and not report.contains("Single-direction") { return }
+
+  for turn in [1800, rng.between(1, 1799)] {
+    turned = rows.map(row => Row { ..row, bee: row.bee + 100, treatment: 1, exit: row.exit + turn })
+    expect shifts_for(rows + turned) == "  Shift from t0 to t1: +{turn / 10}.{turn % 10}°.\n"
+  }
 }
 
 test "the shifts from the room are those of a table whose patterns are all 0" (seed: u32) {
