@@ -8,7 +8,7 @@ import ./ends
 import ./flights { Name, Origin }
 import ./room
 import ./rose
-import ./shift { Shift }
+import ./shift { Bearing, Shift }
 import ./summary { Alpha, Arc, Preference, Summary }
 import ./von_mises { Model }
 
@@ -236,30 +236,28 @@ fn caution(pair: Comparison) -> Text {
 
 // These follow the comparisons, in the same order.
 pub fn shift_lines(treatments: [Treatment], alpha: Alpha) -> Text {
-  // Each pair's line is made from its own names, and its own preferences at this level.
+  // Each pair's line is made from its own names, and its own bearings at this level.
   claim result
     == compare.pairs_below(treatments.size)
       .map(
         ((a, b)) => shift_line(
           treatments[a].name,
-          summary.summarize(treatments[a].bees, alpha).preference,
+          shift.bearing(treatments[a].bees, alpha),
           treatments[b].name,
-          summary.summarize(treatments[b].bees, alpha).preference,
+          shift.bearing(treatments[b].bees, alpha),
         )
       )
       .join("")
   claim if treatments.size < 2 { result == "" }
 
-  preferences = treatments.map(treatment => summary.summarize(treatment.bees, alpha).preference)
+  bearings = treatments.map(treatment => shift.bearing(treatment.bees, alpha))
   compare.pairs_below(treatments.size)
-    .map(
-      ((a, b)) => shift_line(treatments[a].name, preferences[a], treatments[b].name, preferences[b])
-    )
+    .map(((a, b)) => shift_line(treatments[a].name, bearings[a], treatments[b].name, bearings[b]))
     .join("")
 }
 
 // Without a preference there's no mean to subtract, and any shift would give a direction away.
-fn shift_line(from: Name, first: Preference?, to: Name, second: Preference?) -> Text {
+fn shift_line(from: Name, first: Bearing?, to: Name, second: Bearing?) -> Text {
   claim result.is_empty() == (first is none or second is none)
   claim if first is some(start) and second is some(end) {
     result.contains(shift_in_words(shift.between(start, end)))

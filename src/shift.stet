@@ -1,15 +1,43 @@
 // Measures how far the preferred heading turns from one treatment to another.
-import ./angle { degree, full_turn }
-import ./summary { Preference }
+import ./angle { Angle, degree, full_turn }
+import ./bees { Bee }
+import ./ends
+import ./summary { Alpha }
 
 const tenth = degree / 10
+
+// What a shift is measured from or to. For a line, `mean` is either of its ends.
+pub data Bearing { mean: Angle, is_line: Bool }
+
+// A few stray bees are enough to make a line, which would hide that all the others had reversed. So
+// an end that most bees favor counts as a single direction.
+pub fn bearing(bees: [Bee], alpha: Alpha) -> Bearing? {
+  require bees.size > 0
+
+  spec summarized = summary.summarize(bees, alpha)
+  claim (result is not none) == summarized.is_significant(alpha)
+  claim if summarized.preference is some(given) {
+    result == match (given.model, ends.balance(bees, given.mean, alpha).finding) {
+      (:single_direction, _) => Bearing { mean: given.mean, is_line: false }
+      (:two_ended, :most_bees(end)) => Bearing { mean: end, is_line: false }
+      (:two_ended, _) => Bearing { mean: given.mean, is_line: true }
+    }
+  }
+
+  found = try summary.summarize(bees, alpha).preference
+  is_line = found.model == :two_ended
+  if is_line and ends.balance(bees, found.mean, alpha).finding is :most_bees(end) {
+    return Bearing { mean: end, is_line: false }
+  }
+
+  Bearing { mean: found.mean, is_line }
+}
 
 // `tenths` of a degree are positive the way that angles grow. For lines, half turns are ignored.
 pub data Shift { tenths: Int, is_as_lines: Bool }
 
-pub fn between(first: Preference, second: Preference) -> Shift {
-  claim result.is_as_lines
-    == (first.model != :single_direction or second.model != :single_direction)
+pub fn between(first: Bearing, second: Bearing) -> Shift {
+  claim result.is_as_lines == (first.is_line or second.is_line)
 
   // It's never more than 180° either way, or 90° for lines, and at that limit it's positive.
   spec limit = if result.is_as_lines { 900 } else { 1800 }
@@ -19,7 +47,7 @@ pub fn between(first: Preference, second: Preference) -> Shift {
   spec miss = (first.mean + result.tenths * 100_000 - second.mean).floor_mod(limit * 200_000)
   claim min(miss, limit * 200_000 - miss) <= 50_000
 
-  is_as_lines = first.model == :two_ended or second.model == :two_ended
+  is_as_lines = first.is_line or second.is_line
   period = if is_as_lines { full_turn / 2 } else { full_turn }
   forward = (second.mean - first.mean).floor_mod(period)
   backward = period - forward

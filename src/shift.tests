@@ -1,12 +1,7 @@
-import ./angle { Angle }
-import ./von_mises { Model }
+fn toward(mean: Int) -> Bearing { Bearing { mean: angle.wrap(mean), is_line: false } }
 
-fn toward(mean: Int) -> Preference {
-  Preference { model: :single_direction, mean: angle.wrap(mean), arc: none }
-}
-
-fn along(mean: Int) -> Preference {
-  Preference { model: :two_ended, mean: mean.floor_mod(180 * degree), arc: none }
+fn along(mean: Int) -> Bearing {
+  Bearing { mean: mean.floor_mod(180 * degree), is_line: true }
 }
 
 test "a shift is the second mean minus the first, the short way round" {
@@ -40,14 +35,14 @@ test "a shift that rounds to the limit either way is positive" (start: Angle) {
 }
 
 // The plain version tries every way to get there, and rounds the shortest as a float.
-fn plain_tenths(first: Preference, second: Preference) -> F64 {
-  period = if [first.model, second.model].has(Model.two_ended) { 180 } else { 360 }
+fn plain_tenths(first: Bearing, second: Bearing) -> F64 {
+  period = if first.is_line or second.is_line { 180 } else { 360 }
   ways = [-2, -1, 0, 1, 2].map(turns => second.mean - first.mean + turns * period * degree)
   shortest = ways.min_by(way => way.abs()) else panic("there are five ways")
   tenths = (F64(shortest) / 100_000.0).round()
   if tenths == F64(-5 * period) { -tenths } else { tenths }
 }
 
-test "it matches the plain version" (first: Preference, second: Preference) {
+test "it matches the plain version" (first: Bearing, second: Bearing) {
   expect F64(between(first, second).tenths) == plain_tenths(first, second)
 }

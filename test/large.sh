@@ -41,6 +41,11 @@ awk 'BEGIN {
 text='Bees at each end: 499000.00 and 501000.00. Most bees favor 240.0° (p = 0.0456).'
 grep -qF "$text" out || { echo "expected '$text' in: $(cat out)"; exit 1; }
 
+# Most of those bees favor 240°, so their shift to bees at 60° is a reversal.
+printf '%s,white,0,60\n' a b c d >> bees.csv
+"$PROGRAM" --shifts --shuffles 1 bees.csv > out
+[ "$(tail -n 1 out)" = '  Shift from uv to white: +180.0°.' ]
+
 # Three bees in ten fly to a spot in the room, and the others 90° from the pattern.
 awk 'BEGIN {
   print "bee,treatment,pattern,exit"
