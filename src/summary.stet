@@ -48,6 +48,9 @@ pub fn summarize(bees: [Bee], alpha: Alpha) -> Summary {
     found == describe(bee_vectors(bees, found.model), found.model, alpha)
   }
 
+  // `either_end_is_the_same_line` needs this, since a mean panics on a vector that's far too long.
+  claim bee_vectors(bees, :two_ended) returns _
+
   // No number of flights makes one bee a sample.
   claim if bees.size == 1 { result.preference is none }
   claim if bees.size == 1 {
@@ -122,9 +125,12 @@ pub proof fn either_end_is_the_same_line(bees: [Bee], reversed: [Bee], alpha: Al
           }
   }
 
-  prove every i, bee in bees {
-    identical(Model.two_ended.bee_vector(reversed[i]), Model.two_ended.bee_vector(bee))
-  } by {
-    von_mises.opposite_flights_agree(reversed[i], bee)
+  if bee_vectors(bees, :two_ended) returns one and bee_vectors(reversed, :two_ended) returns other {
+    prove every i, bee in bees { identical(other[i], one[i]) } by {
+      von_mises.opposite_flights_agree(reversed[i], bee)
+    }
+
+    prove identical(one, other)
+    prove identical(weigh(one), weigh(other))
   }
 }

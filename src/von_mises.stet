@@ -38,7 +38,10 @@ pub spec fn fly_same_lines(a: Bee, b: Bee) -> Bool {
 pub proof fn opposite_flights_agree(a: Bee, b: Bee) {
   require fly_same_lines(a, b)
 
-  claim identical(Model.two_ended.bee_vector(a), Model.two_ended.bee_vector(b))
+  claim if Model.two_ended.bee_vector(a) returns one
+      and Model.two_ended.bee_vector(b) returns other {
+    identical(one, other)
+  }
 
   prove every i, departure in a.departures {
     angle.wrap(departure.heading * 2) == angle.wrap(b.departures[i].heading * 2)
