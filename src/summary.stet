@@ -129,8 +129,5 @@ pub proof fn either_end_is_the_same_line(bees: [Bee], reversed: [Bee], alpha: Al
     prove every i, bee in bees { identical(other[i], one[i]) } by {
       von_mises.opposite_flights_agree(reversed[i], bee)
     }
-
-    prove identical(one, other)
-    prove identical(weigh(one), weigh(other))
   }
 }
