@@ -1,12 +1,10 @@
 # Notes
 
 ## Open questions about the spec
-- **Should `--shifts` say so when a pair has no shift?** The ticket asks for the shifts of the
-  pairs, but a treatment with no significant preference has no mean to subtract. Any number would
-  give its direction away, against rule 4. The ticket has no words for that case, so such a pair
-  gets no line.
+There are none.
 
-The owner has settled these, which stay as built. README.md gives each under "Limits".
+The owner has settled these, which stay as built. README.md gives each of them.
+- A pair with no shift gets no line.
 - An arc doesn't allow for being shown only after a significant test.
 - A bee in two treatments is refused.
 - The two-ended model has equal ends.
@@ -15,6 +13,8 @@ The owner has settled these, which stay as built. README.md gives each under "Li
 - A sampled p may call a small pair different.
 - The caution about flights per bee goes by the mean.
 - The caution about the room is no stricter when there are few pattern angles.
+
+The questions in REVIEWS.md are settled too, and the program stays as README.md describes it.
 
 ## Rules that must always hold
 1. Adding a full turn to any angle changes nothing.
