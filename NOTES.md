@@ -1,66 +1,48 @@
 # Notes
 
-## Open questions about the spec
-There are none.
-
-The owner has settled these, which stay as built. README.md gives each of them.
-- A pair with no shift gets no line.
-- An arc doesn't allow for being shown only after a significant test.
-- A bee in two treatments is refused.
-- The two-ended model has equal ends.
-- Angles are taken as exact, even if they were recorded by sector.
-- The pattern's angle is taken as written.
-- A sampled p may call a small pair different.
-- The caution about flights per bee goes by the mean.
-- The caution about the room is no stricter when there are few pattern angles.
-
-The questions in REVIEWS.md are settled too, and the program stays as README.md describes it.
-
 ## Rules that must always hold
 1. Adding a full turn to any angle changes nothing.
-2. A heading is measured from the pattern. So turning one flight's pattern and exit together may
-   change the lines about the room, and the report from the room, but nothing else. The lines about
-   the room are those that say whether a preference turns with the pattern, allow for the room, or
-   warn that the bees favor part of it.
-3. The sample size is the number of bees. A bee that repeats its flights gains no weight, and makes
-   no result more certain. Only the cautions about flights per bee may come or go.
-4. When the headings show no significant preference, no mean direction is reported, not even one
+2. The order of the rows changes no number, and none of the lines about the room. Those are the
+   lines that say whether a preference turns with the pattern, allow for the room, or warn that the
+   bees favor part of it.
+3. A heading is measured from the pattern. So turning one flight's pattern and exit together may
+   change the lines about the room, and the report from the room, but nothing else. Turning every
+   pattern and exit by one angle doesn't change the lines about the room either.
+4. The sample size is the number of bees. A bee that repeats all its flights gains no weight, and
+   makes no result more certain. The kind of preference, the counts at the ends of a line, the sign
+   test and the lines about the room all stay the same. Only the cautions about flights per bee may
+   come or go.
+5. Renaming a bee never changes which kind of preference a treatment has.
+6. When the headings show no significant preference, no mean direction is reported, not even one
    that allows for the room. Nor is a shift to or from that treatment.
-5. Bees that fly both ways along a line are found to prefer that line. Their flights don't cancel.
-6. A shuffle moves whole bees. None is split, lost or copied, and each treatment keeps its size.
-7. No flight is dropped or guessed at. Every line after the header that isn't blank becomes exactly
-   one flight, or the table is refused. A row that can't be read stops the run, and is named.
-8. The counts at the two ends of a line add up to the number of bees, before rounding. A bee that
-   repeats all its flights changes neither those counts nor the sign test.
-9. A treatment with no two-ended preference gets no line about ends.
-10. If all a treatment's flights have one exit, its preference is never said to turn with the
+7. Bees that fly both ways along a line are found to prefer that line. Their flights don't cancel.
+8. Only a two-ended preference gets a line about ends. Its two counts add up to the number of bees,
+   before rounding.
+9. A shuffle moves whole bees. None is split, lost or copied, and each treatment keeps its size.
+10. No flight is dropped or guessed at. Every line after the header that isn't blank becomes exactly
+    one flight, or the table is refused. A row that can't be read stops the run, and is named.
+11. If all a treatment's flights have one exit, its preference is never said to turn with the
     pattern. If they all have one heading, it's never said to favor part of the room.
-11. Full turns, the order of the rows, turning every pattern and exit by one angle, and a bee that
-    repeats all its flights change none of the lines about the room.
 12. The lines about the room change no verdict or comparison.
 13. `--from room` gives the report that the table would give if every pattern were 0, but for its
     first sentence and the lines about the room. It refuses the same tables as `--from pattern`.
 14. `--shifts` only adds lines at the end of the report. Without it, the report has no shifts.
 15. A shift is never more than 180° either way, or 90° for lines.
-16. Renaming a bee, or a bee repeating all its flights, never changes which kind of preference a
-    treatment has.
 
 ## Other rules
-- Angles are rounded to the nearest millionth of a degree as they're read, and a half rounds up.
-- Names of bees, treatments and columns ignore case and the spaces around them. A treatment that's
-  spelled in several ways is shown in one of them.
-- A row whose cells are all blank is passed over, whatever its length, even above the header. But
-  one with the table's own separator inside quotes is never blank. Any other row has to have as many
-  cells as the header.
+- An angle that's halfway between two millionths of a degree rounds up as it's read.
+- Names of bees and columns ignore case, as those of treatments do, and all three ignore the spaces
+  around them. A treatment that's spelled in several ways is shown in one of them.
+- A row whose cells are all blank is passed over, whatever its length, even above the header. Any
+  other row has to have as many cells as the header.
 - A lone CR inside quotes counts as a line break, so it's refused.
 - The header has to name each of the four columns just once. Other columns may share a name.
-- Treatments are listed in order of name. The order of the rows changes no number.
-- A p that equals the level is significant. It's judged before it's rounded for printing, so a
-  printed 0.0500 may be on either side of the level 0.05.
-- A lone bee has p = 1, so it never shows a preference, and never differs from another treatment.
-  At the level 0.05, a preference takes four bees.
+- Treatments are listed in order of name.
+- A p is judged before it's rounded for printing, so a printed 0.0500 may be on either side of the
+  level 0.05.
+- At the level 0.05, a preference takes four bees.
 - If a model's mean length is within a billionth of 1, its concentration and log-likelihood are
-  shown as "infinite". If both models' are, the single direction is chosen.
+  shown as "infinite".
 - If a significant preference's arc can't exclude the directions at right angles to the mean (45°
   from it, for a line), the mean is given and the arc is "too wide to determine".
 - A flight is at right angles to a line if it's exactly 90° from the mean heading, with both in
