@@ -1,13 +1,30 @@
 // These tests run the real main on a simulated machine.
 import random
 import server/scenarios { CommandResult, run_command, start_command }
-import ./angle
+import ./experiments {
+  Row, experiment, experiment_with_strays, header, maze_experiment, one_treatment,
+  renamed_and_repeated, room_experiment, shuffled, table_for, with_arena_turned,
+  with_flights_turned, with_full_turns, with_one_bee_repeated,
+}
 import ./samples
-
-const header = "bee,treatment,pattern,exit\n"
 
 fn with_tool(scene: fn()) {
   scenarios.run(main, autostart: false, files: [("in", header + "a,uv,0,10\na,uv,90,110\n")], scene)
+}
+
+fn report_for(
+  rows: [Row],
+  alpha: summary.Alpha = 0.05,
+  from: flights.Origin = :pattern,
+  shuffles: compare.ShuffleCount = 199,
+  shifts: Bool = false,
+) -> Text {
+  analyze(table_for(rows), Options { file: none, from, alpha, shuffles, shifts })
+}
+
+// Returns the report on a table of one treatment, from just after the name in its title.
+fn section_for(rows: [Row], alpha: summary.Alpha) -> Text {
+  report_for(rows, alpha).cut_text("t0: ").1 else panic("there's one treatment")
 }
 
 test "it reads a file or standard input" with scenarios {
@@ -278,46 +295,10 @@ test "one stray bee doesn't hide a reversal, and an even line still shifts as on
   ])
 }
 
-// The rules in NOTES.md, tried on the whole report. Angles are in tenths of a degree.
-data Row { bee: Int, treatment: Int, pattern: Int, exit: Int }
-
-// The seed also chooses the scatter, the number of ends and each treatment's direction, so that
-// every verdict comes up.
-fn experiment(edit rng: random.Rng) -> List<Row> {
-  scatter = rng.between(1, 1800)
-  ends = rng.between(1, 2)
-  directions = List.filled_by(rng.between(2, 4), _ => 900 * rng.below(3))
-  List.filled_by(rng.between(1, 25 * directions.size), _ => {
-    bee = rng.below(10 * directions.size)
-    treatment = bee % directions.size
-    pattern = rng.below(3600)
-    heading = directions[treatment] + rng.below(ends) * 1800 + rng.between(-scatter, scatter)
-    Row { bee, treatment, pattern, exit: pattern + heading }
-  })
-}
-
-fn table_for(rows: [Row]) -> Text {
-  lines = rows.map(row => {
-    "{row.bee},t{row.treatment},{F64(row.pattern) / 10.0},{F64(row.exit) / 10.0}\n"
-  })
-
-  header + lines.join("")
-}
-
-fn report_for(rows: [Row], alpha: summary.Alpha = 0.05) -> Text {
-  analyze(table_for(rows), Options { file: none, alpha, shuffles: 199 })
-}
-
 test "adding full turns to any angles changes nothing" (seed: u32) {
   var rng = random.new(seed)
   rows = experiment(edit rng)
-  turned = rows.map(row => Row {
-    ..row,
-    pattern: row.pattern + 3600 * rng.between(-1000, 1000),
-    exit: row.exit + 3600 * rng.between(-2, 2),
-  })
-
-  expect report_for(turned) == report_for(rows)
+  expect report_for(with_full_turns(edit rng, rows)) == report_for(rows)
 }
 
 fn is_about_the_room(line: Str) -> Bool {
@@ -333,30 +314,20 @@ test "turning a flight's pattern and exit together changes only the lines about 
 ) {
   var rng = random.new(seed)
   rows = experiment(edit rng)
-  turned = rows.map(row => {
-    turn = rng.below(3600)
-    Row { ..row, pattern: row.pattern + turn, exit: row.exit + turn }
-  })
-
+  turned = with_flights_turned(edit rng, rows)
   expect without_room_lines(report_for(turned)) == without_room_lines(report_for(rows))
 }
 
 test "the order of the rows changes nothing" (seed: u32) {
   var rng = random.new(seed)
-  var rows = experiment(edit rng)
-  before = report_for(rows)
-  rng.shuffle(edit rows)
-  expect report_for(rows) == before
-}
-
-fn report_from_room(rows: [Row]) -> Text {
-  analyze(table_for(rows), Options { file: none, from: :room, shuffles: 199 })
+  rows = experiment(edit rng)
+  expect report_for(shuffled(edit rng, rows)) == report_for(rows)
 }
 
 test "the report from the room is that of a table whose patterns are all 0" (seed: u32) {
   var rng = random.new(seed)
   rows = experiment(edit rng).map(row => Row { ..row, exit: row.exit - row.pattern })
-  expect report_from_room(rows)
+  expect report_for(rows, from: :room)
     == without_room_lines(report_for(rows.map(row => Row { ..row, pattern: 0 })))
       .replace("measured from the pattern", "measured from the room")
 }
@@ -374,32 +345,8 @@ fn without_flight_counts(text: Str) -> List<Str> {
 test "a bee that flies everything three times changes only the count of flights" (seed: u32) {
   var rng = random.new(seed)
   rows = experiment(edit rng)
-  repeats = rows.filter(row => row.bee == rows[0].bee)
-  expect without_flight_counts(report_for(rows + repeats + repeats))
+  expect without_flight_counts(report_for(with_one_bee_repeated(rows)))
     == without_flight_counts(report_for(rows))
-}
-
-// The bees choose among a few evenly spaced exits, so their results often tie.
-fn maze_experiment(edit rng: random.Rng) -> List<Row> {
-  exits = [2, 3, 3, 3, 4, 5, 6, 12][rng.below(8)]
-  favorite = rng.below(3600)
-  var rows = List<Row>()
-  for bee in 0..rng.between(4, 14) {
-    for _ in 0..rng.between(1, 4) {
-      turn = if rng.chance(0.6) { 0 } else { 3600 / exits * rng.below(exits) }
-      rows.push(Row { bee, treatment: 0, pattern: 0, exit: favorite + turn })
-    }
-  }
-
-  rows
-}
-
-// Gives each of up to forty bees a new name, and has each repeat all its flights up to seven times.
-fn renamed_and_repeated(edit rng: random.Rng, rows: [Row]) -> List<Row> {
-  var names = List.filled_by(40, i => i)
-  rng.shuffle(edit names)
-  times = names.map(_ => rng.between(1, 7))
-  rows.flat_map(row => List.filled(times[row.bee], Row { ..row, bee: names[row.bee] }))
 }
 
 fn verdict_for(rows: [Row], alpha: summary.Alpha) -> Text { section_for(rows, alpha).lines()[1] }
@@ -423,54 +370,24 @@ test "new names and repeats never change the preference, even if p equals the le
   }
 }
 
-// Here the room draws some of the bees, and many angles tie.
-fn room_experiment(edit rng: random.Rng) -> List<Row> {
-  tenth = angle.degree / 10
-  var rows = List<Row>()
-  for bee, one in samples.bees_in_a_room(edit rng) {
-    for departure in one.departures {
-      rows.push(Row {
-        bee,
-        treatment: 0,
-        pattern: departure.pattern / tenth,
-        exit: departure.exit() / tenth,
-      })
-    }
-  }
-
-  rows
-}
-
 fn room_lines_for(rows: [Row], alpha: summary.Alpha) -> Text {
   report_for(rows, alpha).lines().filter(is_about_the_room).join("\n")
-}
-
-fn turned_by(rows: [Row], turn: Int) -> List<Row> {
-  rows.map(row => Row { ..row, pattern: row.pattern + turn, exit: row.exit + turn })
 }
 
 test "full turns, the rows' order, turning the arena and repeats change no line about the room" (
   seed: u32,
 ) {
   var rng = random.new(seed)
-  var rows = room_experiment(edit rng)
+  rows = room_experiment(edit rng)
   alpha = [0.05, 0.5, 0.999][rng.below(3)]
   before = room_lines_for(rows, alpha)
 
-  full_turns = rows.map(row => Row {
-    ..row,
-    pattern: row.pattern + 3600 * rng.between(-1000, 1000),
-    exit: row.exit + 3600 * rng.between(-2, 2),
-  })
+  expect room_lines_for(with_full_turns(edit rng, rows), alpha) == before
+  expect room_lines_for(with_arena_turned(rows, rng.below(3600)), alpha) == before
 
-  expect room_lines_for(full_turns, alpha) == before
-  expect room_lines_for(turned_by(rows, rng.below(3600)), alpha) == before
-
-  rng.shuffle(edit rows)
-  expect room_lines_for(rows, alpha) == before
-
-  repeats = rows.filter(row => row.bee == rows[0].bee)
-  expect room_lines_for(rows + repeats + repeats, alpha) == before
+  reordered = shuffled(edit rng, rows)
+  expect room_lines_for(reordered, alpha) == before
+  expect room_lines_for(with_one_bee_repeated(reordered), alpha) == before
 }
 
 // With the last exit at 0°, the link's mean is exactly 90° from the usual one. A tenth of a degree
@@ -483,7 +400,7 @@ test "a link at right angles to the preference has a p of 1, however the arena i
       Row { bee: i / 3, treatment: 0, pattern: 600 * (i % 3), exit: [0, 300, last_exit][i % 3] }
     })
 
-    expect room_lines_for(turned_by(rows, turn), 0.05).contains(words)
+    expect room_lines_for(with_arena_turned(rows, turn), 0.05).contains(words)
   }
 }
 
@@ -507,14 +424,6 @@ test "only a significant preference is checked for turning, or given a direction
   has_preference = not verdict.contains("No significant preference.")
   expect verdict.contains("°") == has_preference
   expect verdict.count("the pattern") == if has_preference { 1 } else { 0 }
-}
-
-fn one_treatment(edit rng: random.Rng) -> List<Row> {
-  experiment(edit rng).map(row => Row { ..row, treatment: 0 })
-}
-
-fn section_for(rows: [Row], alpha: summary.Alpha) -> Text {
-  report_for(rows, alpha).cut_text("t0: ").1 else panic("there's one treatment")
 }
 
 // The printed p-values are rounded, so these come from the summary.
@@ -637,38 +546,22 @@ test "each treatment's section counts its own bees, and ignores the other treatm
 
 // Returns the lines that --shifts adds.
 fn shifts_for(rows: [Row], alpha: summary.Alpha = 0.05, from: flights.Origin = :pattern) -> Text {
-  options = Options { file: none, from, alpha, shuffles: 1 }
-  analyze(table_for(rows), Options { ..options, shifts: true })
-      .strip_prefix(analyze(table_for(rows), options))
+  report_for(rows, alpha, from, shuffles: 1, shifts: true)
+      .strip_prefix(report_for(rows, alpha, from, shuffles: 1))
     else panic("the option only adds lines")
 }
 
+// `is_line` is true if `degrees` is no more than one end of a line.
+data PrintedMean { degrees: F64, is_line: Bool }
+
 // Returns the end that most of a treatment's bees are said to favor, or else its first mean
-// heading, as it's printed. The Bool is true if that's no more than one end of a line.
-fn printed_mean(output: Str, name: Str) -> (F64, Bool)? {
+// heading.
+fn printed_mean(output: Str, name: Str) -> PrintedMean? {
   section = (output.cut_text("\n{name}: n = ").1 else panic("it has a section")).lines()
   favored = section[3].cut_text("Most bees favor ").1
   mean = (favored else try section[1].cut_text(": ").1).cut_text("°").0
   is_line = section[1].contains("Two-ended") and favored is none
-  (mean.to_float() else panic("a mean is a number"), is_line)
-}
-
-// In each treatment, some share of the flights go the opposite way to the others.
-fn experiment_with_strays(edit rng: random.Rng) -> List<Row> {
-  var rows = List<Row>()
-  for treatment in 0..rng.between(2, 4) {
-    direction = rng.below(3600)
-    reversed = [0.0, 0.05, 0.15, 0.3, 0.5][rng.below(5)]
-    flights_each = rng.between(1, 2)
-    for bee in 0..rng.between(3, 16) {
-      for _ in 0..flights_each {
-        exit = direction + rng.between(-150, 150) + if rng.chance(reversed) { 1800 } else { 0 }
-        rows.push(Row { bee: 100 * treatment + bee, treatment, pattern: 0, exit })
-      }
-    }
-  }
-
-  rows
+  PrintedMean { degrees: mean.to_float() else panic("a mean is a number"), is_line }
 }
 
 test "just the pairs with two printed means have a shift, which leads from one to the other" (
@@ -687,12 +580,12 @@ test "just the pairs with two printed means have a shift, which leads from one t
     (number, ending) =
       shifts[next].trim_prefix("  Shift from {pair.first} to {pair.second}: ").cut_text("°")
     shift = number.to_float() else panic("the pairs are in the table's order")
-    period = if first.1 or second.1 { 180.0 } else { 360.0 }
+    period = if first.is_line or second.is_line { 180.0 } else { 360.0 }
     expect ending == if period == 180.0 { " (as lines)." } else { "." }
     expect -period / 2.0 < shift <= period / 2.0
 
     // Each of the three numbers was rounded by up to 0.05°.
-    miss = first.0 + shift - second.0
+    miss = first.degrees + shift - second.degrees
     expect miss.is_near(period * (miss / period).round(), 0.15)
     next += 1
   }
@@ -702,18 +595,11 @@ test "just the pairs with two printed means have a shift, which leads from one t
 
 test "full turns, turning single flights, the rows' order and repeats change no shift" (seed: u32) {
   var rng = random.new(seed)
-  var rows = each(experiment(edit rng), experiment_with_strays(edit rng))
+  rows = each(experiment(edit rng), experiment_with_strays(edit rng))
   before = shifts_for(rows)
-  turned = rows.map(row => {
-    turn = rng.below(3600)
-    Row { ..row, pattern: row.pattern + turn, exit: row.exit + turn + 3600 * rng.between(-9, 9) }
-  })
-
-  expect shifts_for(turned) == before
-
-  rng.shuffle(edit rows)
-  repeats = rows.filter(row => row.bee == rows[0].bee)
-  expect shifts_for(rows + repeats + repeats) == before
+  turned = with_flights_turned(edit rng, rows)
+  expect shifts_for(with_full_turns(edit rng, turned)) == before
+  expect shifts_for(with_one_bee_repeated(shuffled(edit rng, rows))) == before
 }
 
 test "bees that mostly fly one way shift by just as much as they're turned, strays and all" (
