@@ -1,5 +1,4 @@
-import ./flights { Name }
-import ./samples { Colony, bee, closed_test_p_value, one_flight_each }
+import ./samples { Colony, bee, closed_test_p_value, named, one_flight_each }
 
 const usual = Shuffling { count: 9999, seed: 1 }
 
@@ -95,9 +94,9 @@ test "an adjusted p that equals the level isn't rounded above it" {
 
 test "each pair is compared once" {
   treatments = [
-    Treatment { name: Name("a"), bees: one_flight_each([0, 5, 10, 15, 20]) },
-    Treatment { name: Name("b"), bees: one_flight_each([0, 5, 10, 15, 20]) },
-    Treatment { name: Name("c"), bees: one_flight_each([90, 95, 100, 105, 110]) },
+    named("a", one_flight_each([0, 5, 10, 15, 20])),
+    named("b", one_flight_each([0, 5, 10, 15, 20])),
+    named("c", one_flight_each([90, 95, 100, 105, 110])),
   ]
   expect all_pairs(treatments, usual)
       .map(pair => (pair.first.name + pair.second.name, pair.adjusted_p_value))
@@ -184,8 +183,7 @@ test "among four like treatments, it's rare for any pair to seem to differ" {
   colony = Colony { bees: 6, flights: 2, between_bees: 40.0, within_bee: 20.0 }
   var rng = random.new(1), false_findings = 0
   for seed in 0..1000 {
-    treatments =
-      List.filled_by(4, i => Treatment { name: Name("t{i}"), bees: colony.draw(edit rng) })
+    treatments = List.filled_by(4, i => named("t{i}", colony.draw(edit rng)))
     pairs = all_pairs(treatments, Shuffling { count: 119, seed })
     if pairs.any(pair => pair.adjusted_p_value <= 0.05) { false_findings += 1 }
   }

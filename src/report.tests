@@ -2,17 +2,28 @@ import big { Integer }
 import math
 import random
 import ./samples {
-  Colony, bee, bee_from, bees_in_a_room, plain_link, headings_of, one_flight_each, plain_sign_test,
-  ways_to_choose, with_headings,
+  Colony, bee, bee_from, bees_in_a_room, plain_link, headings_of, named, one_flight_each,
+  plain_sign_test, ways_to_choose, with_headings,
 }
 
 const usual = Shuffling { count: 9999, seed: 1 }
 
-fn section_of(bees: [Bee], alpha: Alpha = 0.05) -> Text {
-  treatment_section(Treatment { name: Name("uv"), bees }, alpha, :pattern)
+fn report_on(treatments: [Treatment], alpha: Alpha = 0.05, shuffling: Shuffling = usual) -> Text {
+  write(treatments, alpha, shuffling)
+}
+
+fn section_of(bees: [Bee], alpha: Alpha = 0.05, origin: Origin = :pattern) -> Text {
+  treatment_section(named("uv", bees), alpha, origin)
 }
 
 fn section(headings: [Int]) -> Text { section_of(one_flight_each(headings)) }
+
+fn two_treatments(first_name: Str) -> List<Treatment> {
+  [
+    named(first_name, one_flight_each([350, 0, 5, 10])),
+    named("uv", one_flight_each([80, 90, 95, 100])),
+  ]
+}
 
 test "an angle is rounded to a tenth, and never reaches 360" {
   expect degrees(12_349_999) == "12.3°" and degrees(12_350_000) == "12.4°"
@@ -248,7 +259,7 @@ test "a preference that comes from the room isn't shown to turn with the pattern
 
       model
     """)
-  expect treatment_section(named("uv", bees), 0.05, :room).count("room") == 0
+  expect section_of(bees, origin: :room).count("room") == 0
 }
 
 test "a preference that the room bends is given again, allowing for the room" {
@@ -410,15 +421,8 @@ test "no heading is reported without a significant preference" {
     and not text.contains("arc")
 }
 
-fn two_treatments(first_name: Str) -> List<Treatment> {
-  [
-    Treatment { name: Name(first_name), bees: one_flight_each([350, 0, 5, 10]) },
-    Treatment { name: Name("uv"), bees: one_flight_each([80, 90, 95, 100]) },
-  ]
-}
-
 test "a treatment's name can't control the terminal" {
-  expect not write(two_treatments("a\u{1b}[2Jb"), 0.05, usual).contains("\u{1b}")
+  expect not report_on(two_treatments("a\u{1b}[2Jb")).contains("\u{1b}")
 }
 
 test "a treatment's name can't control the terminal or break the line in a shift" {
@@ -427,35 +431,34 @@ test "a treatment's name can't control the terminal or break the line in a shift
 }
 
 test "treatments are compared if there are several" {
-  expect write(two_treatments("green"), 0.05, usual).ends_with("""
+  expect report_on(two_treatments("green")).ends_with("""
     Comparisons, by shuffling whole bees (seed 1)
       treatments   splits       p  adjusted p  result
       green vs uv  all 70  0.0286      0.0286  different
 
     """)
-  expect write(two_treatments("green"), 0.01, usual).ends_with("0.0286  too few bees\n")
-  expect not write(two_treatments("green")[..1], 0.05, usual).contains("Comparisons")
+  expect report_on(two_treatments("green"), 0.01).ends_with("0.0286  too few bees\n")
+  expect not report_on(two_treatments("green")[..1]).contains("Comparisons")
 }
 
 test "it says so if there are too few shuffles to find anything" {
-  expect write(two_treatments("green"), 0.05, Shuffling { count: 18, seed: 1 }).contains("Raise")
-  expect not write(two_treatments("green"), 0.05, Shuffling { count: 19, seed: 1 })
+  expect report_on(two_treatments("green"), 0.05, Shuffling { count: 18, seed: 1 })
+    .contains("Raise")
+  expect not report_on(two_treatments("green"), 0.05, Shuffling { count: 19, seed: 1 })
     .contains("Raise")
 }
 
 test "it doesn't ask for more shuffles when every split has been tried" {
-  text = write(two_treatments("green"), 0.00001, usual)
+  text = report_on(two_treatments("green"), 0.00001)
   expect text.contains("all 70") and not text.contains("Raise")
 }
 
 test "more pairs need more shuffles, and the report says so just when it's true" {
-  treatments = [0, 120, 240].map(mean => Treatment {
-    name: Name("t{mean}"),
-    bees: one_flight_each(List.filled_by(12, i => mean + i)),
-  })
+  treatments =
+    [0, 120, 240].map(mean => named("t{mean}", one_flight_each(List.filled_by(12, i => mean + i))))
 
-  too_few = write(treatments, 0.05, Shuffling { count: 58, seed: 1 })
-  enough = write(treatments, 0.05, Shuffling { count: 59, seed: 1 })
+  too_few = report_on(treatments, 0.05, Shuffling { count: 58, seed: 1 })
+  enough = report_on(treatments, 0.05, Shuffling { count: 59, seed: 1 })
   expect too_few.contains("Raise") and too_few.count("not significant") == 3
   expect not enough.contains("Raise") and enough.count("0.0500  different") == 3
 }
@@ -464,26 +467,27 @@ test "when more shuffles are asked for, nothing was significant and more splits 
   seed: u32,
 ) {
   var rng = random.new(seed)
-  treatments = List.filled_by(rng.between(2, 4), t => Treatment {
-    name: Name("t{t}"),
-    bees: one_flight_each(List.filled_by(rng.between(1, 5), _ => 90 * t + rng.below(40))),
-  })
+  treatments = List.filled_by(
+    rng.between(2, 4),
+    t => named(
+      "t{t}",
+      one_flight_each(List.filled_by(rng.between(1, 5), _ => 90 * t + rng.below(40))),
+    ),
+  )
 
   few = Shuffling { count: rng.between(1, 300), seed: 1 }
-  text = write(treatments, [0.001, 0.01, 0.05][rng.below(3)], few)
+  text = report_on(treatments, [0.001, 0.01, 0.05][rng.below(3)], few)
   if text.contains("Raise") {
     expect not text.contains("different")
     expect compare.all_pairs(treatments, usual) != compare.all_pairs(treatments, few)
   }
 }
 
-fn named(name: Str, bees: [Bee]) -> Treatment { Treatment { name: Name(name), bees } }
-
 fn two_flights_each() -> List<Bee> { List.filled_by(8, i => bee([10 + 5 * i, 30 + 5 * i])) }
 
 test "a difference from a few bees that flew half as often comes with a caution" {
   treatments = [named("dim", one_flight_each([150, 170])), named("uv", two_flights_each())]
-  expect write(treatments, 0.05, usual).ends_with("""
+  expect report_on(treatments).ends_with("""
       treatments  splits       p  adjusted p  result
       dim vs uv   all 45  0.0222      0.0222  different
       Caution: dim vs uv may differ only in flights per bee (1.0 and 2.0).
@@ -496,7 +500,7 @@ test "eight bees need no caution, and nor do a few that flew more" {
     named("dim", one_flight_each(List.filled_by(8, i => 150 + 5 * i))),
     named("uv", [10, 20, 30, 40].map(heading => bee([heading, heading + 20, heading + 15]))),
   ]
-  expect write(treatments, 0.05, usual).ends_with("all 495  0.0020      0.0020  different\n")
+  expect report_on(treatments).ends_with("all 495  0.0020      0.0020  different\n")
 }
 
 test "a caution gives each mean to one decimal" {
@@ -504,7 +508,7 @@ test "a caution gives each mean to one decimal" {
     named("blue", one_flight_each([10, 20, 30])),
     named("green", [bee([200, 205, 190]), bee([210, 215, 220]), bee([225, 230])]),
   ]
-  expect write(treatments, 0.1, usual).ends_with("""
+  expect report_on(treatments, 0.1).ends_with("""
       blue vs green  all 20  0.1000      0.1000  different
       Caution: blue vs green may differ only in flights per bee (1.0 and 2.7).
 
@@ -515,14 +519,14 @@ test "the means are compared before they're rounded, and a half rounds up" {
   dim = named("dim", [bee([150, 155]), bee([160]), bee([165]), bee([170])])
   for (flights, caution) in [(49, none), (50, "(1.3 and 2.5)"), (51, "(1.3 and 2.6)")] {
     uv = List.filled_by(20, i => bee(List.filled(if i < flights - 40 { 3 } else { 2 }, i)))
-    text = write([dim, named("uv", uv)], 0.05, usual)
+    text = report_on([dim, named("uv", uv)])
     expect text.ends_with(if caution is some(means) { "bee {means}.\n" } else { "different\n" })
   }
 }
 
 test "a name in a caution can't control the terminal, or start a line" {
   dim = named("a\u{1b}[2J\nb", one_flight_each([150, 170]))
-  expect write([dim, named("uv", two_flights_each())], 0.05, usual)
+  expect report_on([dim, named("uv", two_flights_each())])
     .contains("Caution: a\u{fffd}[2J\u{fffd}b vs uv may")
 }
 
@@ -586,7 +590,7 @@ test "a pair that could never differ has too few bees, and still counts in the c
     named("green", one_flight_each([200, 210, 225])),
     named("uv", one_flight_each([5, 15, 25, 40])),
   ]
-  expect write(treatments, 0.05, usual).ends_with("""
+  expect report_on(treatments).ends_with("""
       treatments     splits       p  adjusted p  result
       blue vs dark    all 4  1.0000      1.0000  too few bees
       blue vs green  all 20  0.1000      0.5000  too few bees

@@ -3,8 +3,8 @@ import big { Integer }
 import math
 import random
 import ./angle { Angle }
-import ./bees { Bee }
-import ./flights { Departure }
+import ./bees { Bee, Treatment }
+import ./flights { Departure, Name }
 import ./vector { Vector }
 
 pub fn bee(degrees: [Int]) -> Bee {
@@ -28,6 +28,8 @@ pub fn bee_from(flights: [(Int, Int)]) -> Bee {
 pub fn headings_of(one: Bee) -> List<Angle> { one.departures.map(departure => departure.heading) }
 
 pub fn one_flight_each(degrees: [Int]) -> List<Bee> { degrees.map(heading => bee([heading])) }
+
+pub fn named(name: Str, bees: [Bee]) -> Treatment { Treatment { name: Name(name), bees } }
 
 // Bees whose own directions scatter around `mean`, and whose flights scatter around those. The
 // scatters are standard deviations in degrees, so 1000 is as good as uniform.
