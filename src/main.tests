@@ -2,17 +2,17 @@
 import random
 import server/scenarios { CommandResult, run_command, start_command }
 import ./experiments {
-  Row, experiment, experiment_with_strays, header, maze_experiment, one_treatment,
-  renamed_and_repeated, room_experiment, shuffled, table_for, with_arena_turned,
-  with_flights_turned, with_full_turns, with_one_bee_repeated,
+  Row, experiment, experiment_with_strays, header, one_treatment, room_experiment, table_for,
+  with_arena_turned,
 }
+import ./rules/printed { room_lines, printed_mean, printed_pairs, without_room_lines }
 import ./samples
 
-fn with_tool(scene: fn()) {
+pub fn with_tool(scene: fn()) {
   scenarios.run(main, autostart: false, files: [("in", header + "a,uv,0,10\na,uv,90,110\n")], scene)
 }
 
-fn report_for(
+pub fn report_for(
   rows: [Row],
   alpha: summary.Alpha = 0.05,
   from: flights.Origin = :pattern,
@@ -23,8 +23,25 @@ fn report_for(
 }
 
 // Returns the report on a table of one treatment, from just after the name in its title.
-fn section_for(rows: [Row], alpha: summary.Alpha) -> Text {
+pub fn section_for(rows: [Row], alpha: summary.Alpha) -> Text {
   report_for(rows, alpha).cut_text("t0: ").1 else panic("there's one treatment")
+}
+
+// Returns the lines that --shifts adds.
+pub fn shifts_for(
+  rows: [Row],
+  alpha: summary.Alpha = 0.05,
+  from: flights.Origin = :pattern,
+) -> Text {
+  report_for(rows, alpha, from, shuffles: 1, shifts: true)
+      .strip_prefix(report_for(rows, alpha, from, shuffles: 1))
+    else panic("the option only adds lines")
+}
+
+// The printed p-values are rounded, so these come from the summary.
+pub fn p_values_for(rows: [Row]) -> List<F64> {
+  found = summary.summarize(bees.into_treatments(flights.parse(table_for(rows)))[0].bees, 0.5)
+  [found.single_direction.p_value, found.two_ended.p_value]
 }
 
 test "it reads a file or standard input" with scenarios {
@@ -295,99 +312,12 @@ test "one stray bee doesn't hide a reversal, and an even line still shifts as on
   ])
 }
 
-test "adding full turns to any angles changes nothing" (seed: u32) {
-  var rng = random.new(seed)
-  rows = experiment(edit rng)
-  expect report_for(with_full_turns(edit rng, rows)) == report_for(rows)
-}
-
-fn is_about_the_room(line: Str) -> Bool {
-  line.starts_with("  ") and (line.contains(" the room") or line.contains(" with the pattern "))
-}
-
-fn without_room_lines(text: Str) -> Text {
-  text.lines().filter(line => not is_about_the_room(line)).join("\n") + "\n"
-}
-
-test "turning a flight's pattern and exit together changes only the lines about the room" (
-  seed: u32,
-) {
-  var rng = random.new(seed)
-  rows = experiment(edit rng)
-  turned = with_flights_turned(edit rng, rows)
-  expect without_room_lines(report_for(turned)) == without_room_lines(report_for(rows))
-}
-
-test "the order of the rows changes nothing" (seed: u32) {
-  var rng = random.new(seed)
-  rows = experiment(edit rng)
-  expect report_for(shuffled(edit rng, rows)) == report_for(rows)
-}
-
 test "the report from the room is that of a table whose patterns are all 0" (seed: u32) {
   var rng = random.new(seed)
   rows = experiment(edit rng).map(row => Row { ..row, exit: row.exit - row.pattern })
   expect report_for(rows, from: :room)
     == without_room_lines(report_for(rows.map(row => Row { ..row, pattern: 0 })))
       .replace("measured from the pattern", "measured from the room")
-}
-
-fn without_flight_cautions(text: Str) -> List<Str> {
-  text.lines().filter(line => not line.contains(" may differ only in flights per bee "))
-}
-
-// Flights are counted in the titles, and in the cautions about flights per bee.
-fn without_flight_counts(text: Str) -> List<Str> {
-  without_flight_cautions(text)
-    .map(line => if line.contains(": n = ") { line.cut('(').0 } else { line })
-}
-
-test "a bee that flies everything three times changes only the count of flights" (seed: u32) {
-  var rng = random.new(seed)
-  rows = experiment(edit rng)
-  expect without_flight_counts(report_for(with_one_bee_repeated(rows)))
-    == without_flight_counts(report_for(rows))
-}
-
-fn verdict_for(rows: [Row], alpha: summary.Alpha) -> Text { section_for(rows, alpha).lines()[1] }
-
-test "new names and repeats never change the preference, even if the models tie" (seed: u32) {
-  var rng = random.new(seed)
-  rows = maze_experiment(edit rng)
-  changed = renamed_and_repeated(edit rng, rows)
-  for alpha in [0.05, 0.5] {
-    expect verdict_for(changed, alpha) == verdict_for(rows, alpha)
-  }
-}
-
-test "new names and repeats never change the preference, even if p equals the level" (seed: u32) {
-  var rng = random.new(seed)
-  rows = if rng.chance(0.5) { maze_experiment(edit rng) } else { one_treatment(edit rng) }
-  changed = renamed_and_repeated(edit rng, rows)
-  for level in p_values_for(rows).flat_map(p_value => [p_value, p_value.nextafter(0.0)]) {
-    alpha = summary.Alpha.of(level) else continue
-    expect verdict_for(changed, alpha) == verdict_for(rows, alpha)
-  }
-}
-
-fn room_lines_for(rows: [Row], alpha: summary.Alpha) -> Text {
-  report_for(rows, alpha).lines().filter(is_about_the_room).join("\n")
-}
-
-test "full turns, the rows' order, turning the arena and repeats change no line about the room" (
-  seed: u32,
-) {
-  var rng = random.new(seed)
-  rows = room_experiment(edit rng)
-  alpha = [0.05, 0.5, 0.999][rng.below(3)]
-  before = room_lines_for(rows, alpha)
-
-  expect room_lines_for(with_full_turns(edit rng, rows), alpha) == before
-  expect room_lines_for(with_arena_turned(rows, rng.below(3600)), alpha) == before
-
-  reordered = shuffled(edit rng, rows)
-  expect room_lines_for(reordered, alpha) == before
-  expect room_lines_for(with_one_bee_repeated(reordered), alpha) == before
 }
 
 // With the last exit at 0°, the link's mean is exactly 90° from the usual one. A tenth of a degree
@@ -400,7 +330,7 @@ test "a link at right angles to the preference has a p of 1, however the arena i
       Row { bee: i / 3, treatment: 0, pattern: 600 * (i % 3), exit: [0, 300, last_exit][i % 3] }
     })
 
-    expect room_lines_for(with_arena_turned(rows, turn), 0.05).contains(words)
+    expect room_lines(report_for(with_arena_turned(rows, turn), 0.05)).contains(words)
   }
 }
 
@@ -424,12 +354,6 @@ test "only a significant preference is checked for turning, or given a direction
   has_preference = not verdict.contains("No significant preference.")
   expect verdict.contains("°") == has_preference
   expect verdict.count("the pattern") == if has_preference { 1 } else { 0 }
-}
-
-// The printed p-values are rounded, so these come from the summary.
-fn p_values_for(rows: [Row]) -> List<F64> {
-  found = summary.summarize(bees.into_treatments(flights.parse(table_for(rows)))[0].bees, 0.5)
-  [found.single_direction.p_value, found.two_ended.p_value]
 }
 
 test "at any level, a mean is shown in words and on the rose just if a model is significant" (
@@ -484,24 +408,6 @@ test "with no preference, nothing but the rose tells which way the bees flew" (s
   expect above_rose(section_for(turned, 1e-100)) == above_rose(section)
 }
 
-data PrintedPair { first: Text, second: Text, p_value: F64, adjusted: F64, is_different: Bool }
-
-// A row's words are: first, "vs", second, perhaps "all", splits, p, adjusted p and the result.
-fn printed_pairs(output: Str) -> List<PrintedPair> {
-  without_flight_cautions(output).filter(line => line.contains(" vs ")).map(line => {
-    words = line.words().filter(word => word != "all")
-    numbers = words[3..6].map(word => word.to_float() else panic("these are numbers"))
-    PrintedPair {
-      first: words[0],
-      second: words[2],
-      // There are few splits, so the count of those as extreme undoes the rounding of p.
-      p_value: (numbers[1] * numbers[0]).round() / numbers[0],
-      adjusted: numbers[2],
-      is_different: words[6] == "different",
-    }
-  })
-}
-
 fn treatments_in(rows: [Row]) -> List<Int> {
   Set.of(rows.map(row => row.treatment)).keys().sorted()
 }
@@ -544,26 +450,6 @@ test "each treatment's section counts its own bees, and ignores the other treatm
   }
 }
 
-// Returns the lines that --shifts adds.
-fn shifts_for(rows: [Row], alpha: summary.Alpha = 0.05, from: flights.Origin = :pattern) -> Text {
-  report_for(rows, alpha, from, shuffles: 1, shifts: true)
-      .strip_prefix(report_for(rows, alpha, from, shuffles: 1))
-    else panic("the option only adds lines")
-}
-
-// `is_line` is true if `degrees` is no more than one end of a line.
-data PrintedMean { degrees: F64, is_line: Bool }
-
-// Returns the end that most of a treatment's bees are said to favor, or else its first mean
-// heading.
-fn printed_mean(output: Str, name: Str) -> PrintedMean? {
-  section = (output.cut_text("\n{name}: n = ").1 else panic("it has a section")).lines()
-  favored = section[3].cut_text("Most bees favor ").1
-  mean = (favored else try section[1].cut_text(": ").1).cut_text("°").0
-  is_line = section[1].contains("Two-ended") and favored is none
-  PrintedMean { degrees: mean.to_float() else panic("a mean is a number"), is_line }
-}
-
 test "just the pairs with two printed means have a shift, which leads from one to the other" (
   seed: u32,
 ) {
@@ -591,15 +477,6 @@ test "just the pairs with two printed means have a shift, which leads from one t
   }
 
   expect next == shifts.size
-}
-
-test "full turns, turning single flights, the rows' order and repeats change no shift" (seed: u32) {
-  var rng = random.new(seed)
-  rows = each(experiment(edit rng), experiment_with_strays(edit rng))
-  before = shifts_for(rows)
-  turned = with_flights_turned(edit rng, rows)
-  expect shifts_for(with_full_turns(edit rng, turned)) == before
-  expect shifts_for(with_one_bee_repeated(shuffled(edit rng, rows))) == before
 }
 
 test "bees that mostly fly one way shift by just as much as they're turned, strays and all" (
