@@ -16,6 +16,10 @@ pub fn table_for(rows: [Row]) -> Text {
   header + lines.join("")
 }
 
+pub fn treatments_in(rows: [Row]) -> List<Int> {
+  Set.of(rows.map(row => row.treatment)).keys().sorted()
+}
+
 // The seed also chooses the scatter, the number of ends and each treatment's direction, so that
 // every verdict comes up.
 pub fn experiment(edit rng: random.Rng) -> List<Row> {

@@ -2,10 +2,9 @@
 import random
 import server/scenarios { CommandResult, run_command, start_command }
 import ./experiments {
-  Row, experiment, header, one_treatment, room_experiment, table_for, with_arena_turned,
+  Row, experiment, header, room_experiment, table_for, treatments_in, with_arena_turned,
 }
 import ./rules/printed { room_lines, printed_pairs, without_room_lines }
-import ./rules/shifts { expect_shifts }
 import ./samples
 
 pub const noted_header = "bee,treatment,pattern,exit,note\n"
@@ -153,17 +152,6 @@ test "a reader that goes away ends the tool with 141" with scenarios {
   })
 }
 
-test "with three exits the models tie, and the single direction is chosen" with scenarios {
-  last_bee = each("f,uv,0,210", "f,uv,0,210 f,uv,0,210 f,uv,0,210", "1,uv,0,210")
-  rows = """
-    a,uv,0,90 b,uv,0,90 c,uv,0,90 d,uv,0,90 e,uv,0,90 {last_bee}
-    b1,blue,0,330 b2,blue,0,330 b3,blue,0,330 b4,blue,0,330 b5,blue,0,330 b6,blue,0,330
-    """
-  expect analyze(header + rows.replace(" ", "\n"), Options { file: none })
-    .contains("Single-direction preference. Mean heading: 100.9°.\n")
-  expect_shifts("", rows, ["Shift from blue to uv: +130.9°."])
-}
-
 test "the report from the room is that of a table whose patterns are all 0" (seed: u32) {
   var rng = random.new(seed)
   rows = experiment(edit rng).map(row => Row { ..row, exit: row.exit - row.pattern })
@@ -208,62 +196,6 @@ test "only a significant preference is checked for turning, or given a direction
   expect verdict.count("the pattern") == if has_preference { 1 } else { 0 }
 }
 
-test "at any level, a mean is shown in words and on the rose just if a model is significant" (
-  seed: u32,
-) {
-  var rng = random.new(seed)
-  rows = one_treatment(edit rng)
-  p_values = p_values_for(rows)
-  lowest = min(p_values[0], p_values[1])
-
-  for level in [0.05, 1e-6, 0.001, 0.01, 0.3, 0.999, lowest, lowest.nextafter(0.0)] {
-    // A p of 1 isn't a level that can be asked for.
-    alpha = summary.Alpha.of(level) else continue
-    section = section_for(rows, alpha)
-    is_significant = lowest <= alpha
-    expect section.contains("No significant preference.") != is_significant
-    expect section.contains("Mean heading") == is_significant
-    expect section.contains("arc") == is_significant
-    expect section.replace("Mean", "").replace("Most", "").contains("M") == is_significant
-
-    printed = section.lines()
-      .filter(line => line.starts_with("  single-direction") or line.starts_with("  two-ended"))
-      .map(line => line.words().last() else panic("a row ends with p"))
-    expect printed.join(" ")
-      == p_values.map(p => if p < 0.0001 { "<0.0001" } else { p.to_fixed(4) }).join(" ")
-  }
-}
-
-// By Zar's formula, worked out separately, p is 0.049998 in one table and 0.050002 in the other.
-test "a p that's printed as 0.0500 is judged before it's rounded" with scenarios {
-  with_tool(() => {
-    for (spread, verdict) in [("24.738", "Mean heading: 0.0°."), ("24.739", "No significant")] {
-      input = header + "a,uv,0,{spread}\nb,uv,0,{spread}\nc,uv,{spread},0\nd,uv,{spread},0\n"
-      output = run_command("", input: input).stdout
-      expect output.contains("  0.0500\n") and output.contains(verdict)
-      expect output.contains("Mean") != output.contains("No significant")
-    }
-  })
-}
-
-fn above_rose(section: Str) -> Str { section.cut_text("  0°\n").0 }
-
-test "with no preference, nothing but the rose tells which way the bees flew" (seed: u32) {
-  var rng = random.new(seed)
-  rows = one_treatment(edit rng)
-  turn = rng.between(1, 3599)
-  turned = rows.map(row => Row { ..row, exit: row.exit + turn })
-
-  // Forty bees can't reach this level.
-  section = section_for(rows, 1e-100)
-  expect above_rose(section).contains("two-ended") and above_rose(section).size < section.size
-  expect above_rose(section_for(turned, 1e-100)) == above_rose(section)
-}
-
-fn treatments_in(rows: [Row]) -> List<Int> {
-  Set.of(rows.map(row => row.treatment)).keys().sorted()
-}
-
 test "each pair's row has the p of that pair alone, and its own adjusted p" (seed: u32) {
   var rng = random.new(seed)
   rows = experiment(edit rng)
@@ -284,21 +216,6 @@ test "each pair's row has the p of that pair alone, and its own adjusted p" (see
     adjusted = samples.closed_test_p_value(expected.map(entry => entry.2), i)
     expect pair.adjusted.is_near(adjusted, 0.00005 + 1e-12)
     expect pair.is_different == (adjusted <= alpha + 1e-12)
-  }
-}
-
-test "each treatment's section counts its own bees, and ignores the other treatments" (seed: u32) {
-  var rng = random.new(seed)
-  rows = experiment(edit rng)
-  output = report_for(rows)
-  expect output.count(": n = ") == treatments_in(rows).size
-
-  for treatment in treatments_in(rows) {
-    own = rows.filter(row => row.treatment == treatment)
-    bee_count = Set.of(own.map(row => row.bee)).size.with_noun("bee", "bees")
-    title = "t{treatment}: n = {bee_count} ({own.size.with_noun("flight", "flights")})\n"
-    (_, some(section)) = report_for(own).cut_text(title) else panic("the title is wrong")
-    expect output.contains(title + section)
   }
 }
 

@@ -12,11 +12,12 @@ fn report_on(treatments: [Treatment], alpha: Alpha = 0.05, shuffling: Shuffling 
   write(treatments, alpha, shuffling)
 }
 
-fn section_of(bees: [Bee], alpha: Alpha = 0.05, origin: Origin = :pattern) -> Text {
+pub fn section_of(bees: [Bee], alpha: Alpha = 0.05, origin: Origin = :pattern) -> Text {
   treatment_section(named("uv", bees), alpha, origin)
 }
 
-fn section(headings: [Int]) -> Text { section_of(one_flight_each(headings)) }
+// Each heading is the only flight of a bee.
+pub fn section_with(headings: [Int]) -> Text { section_of(one_flight_each(headings)) }
 
 fn two_treatments(first_name: Str) -> List<Treatment> {
   [
@@ -34,35 +35,8 @@ test "a tiny p-value isn't shown as zero" {
   expect probability(0.00004) == "<0.0001" and probability(0.0001) == "0.0001"
 }
 
-// The numbers come from a separate program, which searched a grid for the likelihood and the arc.
-test "a single direction is reported with every model's fit" {
-  expect section([45, 55, 81, 96, 110, 117, 132, 154]).starts_with("""
-    uv: n = 8 bees (8 flights)
-      Single-direction preference. Mean heading: 99.0°.
-      95% confidence arc: 67.7° to 129.2°.
-      Caution: these pattern angles can't tell the pattern from the room.
-
-      model             mean length  concentration  log-likelihood       p
-      uniform                                               -14.70
-      single-direction        0.825           3.22           -7.57  0.0037
-      two-ended               0.417           0.92          -13.25  0.5118
-    """)
-}
-
-test "both ends of a line are reported" {
-  text = section([20, 20, 20, 200, 200, 200])
-  expect text.contains("Two-ended preference. Mean headings: 20.0° and 200.0°.\n")
-  expect text.replace("Mean", "").count("M") == 2
-  expect text.contains("two-ended               1.000       infinite        infinite")
-}
-
-test "a line has an arc at each end, which may pass through zero" {
-  expect section([170, 175, 5, 180, 190, 355, 10, 200])
-    .contains("95% confidence arc: 354.9° to 11.5°, and 174.9° to 191.5°.\n")
-}
-
 test "a line that one stray bee makes says which end the others favor" {
-  expect section(List.filled_by(19, i => i - 9) + [180]).starts_with("""
+  expect section_with(List.filled_by(19, i => i - 9) + [180]).starts_with("""
     uv: n = 20 bees (20 flights)
       Two-ended preference. Mean headings: 0.0° and 180.0°.
       95% confidence arc: 357.4° to 2.6°, and 177.4° to 182.6°.
@@ -412,13 +386,6 @@ test "an arc is labeled with its own confidence" {
 test "no arc is labeled as certain" {
   expect verdict(Preference { model: :single_direction, mean: 0, arc: none }, 1e-20)
     .contains("\n1 − 1e-20 confidence arc")
-}
-
-test "no heading is reported without a significant preference" {
-  text = section([10, 50, 100, 220])
-  expect text.contains("No significant preference.\n")
-    and not text.contains("Mean")
-    and not text.contains("arc")
 }
 
 test "a treatment's name can't control the terminal" {
