@@ -50,3 +50,8 @@ pub fn printed_mean(output: Str, name: Str) -> PrintedMean? {
   is_line = section[1].contains("Two-ended") and favored is none
   PrintedMean { degrees: mean.to_float() else panic("a mean is a number"), is_line }
 }
+
+// The plain version of a p in a sentence.
+pub fn plain_p(p_value: F64) -> Text {
+  if p_value < 0.0001 { "p < 0.0001" } else { "p = {p_value.to_fixed(4)}" }
+}
