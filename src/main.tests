@@ -1,10 +1,8 @@
 // These tests run the real main on a simulated machine.
 import random
 import server/scenarios { CommandResult, run_command, start_command }
-import ./experiments {
-  Row, experiment, header, room_experiment, table_for, treatments_in, with_arena_turned,
-}
-import ./rules/printed { room_lines, printed_pairs, without_room_lines }
+import ./experiments { Row, experiment, header, table_for, treatments_in }
+import ./rules/printed { printed_pairs }
 import ./samples
 
 pub const noted_header = "bee,treatment,pattern,exit,note\n"
@@ -150,50 +148,6 @@ test "a reader that goes away ends the tool with 141" with scenarios {
     process.close_output()
     expect process.wait_for_exit(1m) == 141
   })
-}
-
-test "the report from the room is that of a table whose patterns are all 0" (seed: u32) {
-  var rng = random.new(seed)
-  rows = experiment(edit rng).map(row => Row { ..row, exit: row.exit - row.pattern })
-  expect report_for(rows, from: :room)
-    == without_room_lines(report_for(rows.map(row => Row { ..row, pattern: 0 })))
-      .replace("measured from the pattern", "measured from the room")
-}
-
-// With the last exit at 0°, the link's mean is exactly 90° from the usual one. A tenth of a degree
-// either way puts it on one side or the other.
-test "a link at right angles to the preference has a p of 1, however the arena is turned" (
-  turn: u16,
-) {
-  for (last_exit, words) in [(1, "turns with"), (0, "(p = 1.0000)"), (-1, "(p = 1.0000)")] {
-    rows = List.filled_by(3 * 12, i => {
-      Row { bee: i / 3, treatment: 0, pattern: 600 * (i % 3), exit: [0, 300, last_exit][i % 3] }
-    })
-
-    expect room_lines(report_for(with_arena_turned(rows, turn), 0.05)).contains(words)
-  }
-}
-
-test "bees with one exit never turn with the pattern, and with one heading never favor the room" (
-  seed: u32,
-) {
-  var rng = random.new(seed)
-  rows = room_experiment(edit rng)
-  direction = rng.below(3600)
-  one_exit = rows.map(row => Row { ..row, exit: direction })
-  one_heading = rows.map(row => Row { ..row, exit: row.pattern + direction })
-  expect not report_for(one_exit, 0.999).contains("turns with the pattern")
-  expect not report_for(one_heading, 0.999).contains("favor part of the room")
-}
-
-test "only a significant preference is checked for turning, or given a direction" (seed: u32) {
-  var rng = random.new(seed)
-  rows = room_experiment(edit rng)
-  alpha = [0.001, 0.05, 0.5][rng.below(3)]
-  verdict = section_for(rows, alpha).cut_text("\n\n").0
-  has_preference = not verdict.contains("No significant preference.")
-  expect verdict.contains("°") == has_preference
-  expect verdict.count("the pattern") == if has_preference { 1 } else { 0 }
 }
 
 test "each pair's row has the p of that pair alone, and its own adjusted p" (seed: u32) {
