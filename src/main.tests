@@ -1,9 +1,7 @@
-// These tests run the real main on a simulated machine.
-import random
+// The options, input and exit codes, tried by running the real main on a simulated machine. The
+// tests of the report's rules are in rules/, and use the helpers here.
 import server/scenarios { CommandResult, run_command, start_command }
-import ./experiments { Row, experiment, header, table_for, treatments_in }
-import ./rules/printed { printed_pairs }
-import ./samples
+import ./experiments { Row, header, table_for }
 
 pub const noted_header = "bee,treatment,pattern,exit,note\n"
 
@@ -148,29 +146,6 @@ test "a reader that goes away ends the tool with 141" with scenarios {
     process.close_output()
     expect process.wait_for_exit(1m) == 141
   })
-}
-
-test "each pair's row has the p of that pair alone, and its own adjusted p" (seed: u32) {
-  var rng = random.new(seed)
-  rows = experiment(edit rng)
-  alpha = [0.03, 0.05, 0.3][rng.below(3)]
-  pairs = printed_pairs(report_for(rows, alpha))
-
-  var expected = List<(Text, Text, F64)>()
-  present = treatments_in(rows)
-  for at, first in present {
-    for second in present[at + 1..] {
-      alone = printed_pairs(report_for(rows.filter(row => [first, second].has(row.treatment))))
-      expected.push(("t{first}", "t{second}", alone[0].p_value))
-    }
-  }
-
-  expect pairs.map(pair => (pair.first, pair.second, pair.p_value)) == expected
-  for i, pair in pairs {
-    adjusted = samples.closed_test_p_value(expected.map(entry => entry.2), i)
-    expect pair.adjusted.is_near(adjusted, 0.00005 + 1e-12)
-    expect pair.is_different == (adjusted <= alpha + 1e-12)
-  }
 }
 
 // This file was simulated with an axis of 90°, a direction of 355° and no preference.

@@ -5,7 +5,6 @@ import ../experiments { Row, experiment, header, one_treatment, treatments_in }
 import ../main { p_values_for, report_for, section_for, with_tool }
 import ../report { section_with }
 import ../summary { Alpha }
-import ./printed
 import ./shifts { expect_shifts }
 
 // The numbers come from a separate program, which searched a grid for the likelihood and the arc.
