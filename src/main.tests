@@ -51,6 +51,56 @@ test "it reads a file or standard input" with scenarios {
   })
 }
 
+test "it reads a file as a spreadsheet saved it" with scenarios {
+  saved = "\u{feff}"
+    + """
+      Exit; Pattern ;note;BEE;Treatment;note
+      62;0;; B1 ;uv;
+      160;90;; b1 ;uv;
+      235;180;"slow; tired"; B2 ;uv;
+      341;270;; b2 ;uv;
+      ;;;;;
+      48;0;; B3 ;uv;
+      246;180;calm, dry; B3 ;uv;
+      171;90;; B4 ;uv;
+      325;270;; B4 ;uv;
+      144;90;; B5 ;uv;
+      77;0;; B5 ;uv;
+
+      """.replace("\n", "\r\n")
+  with_tool(() => {
+    scenarios.write_file("flights.csv", saved)
+    expect run_command("flights.csv").stdout.contains("""
+      uv: n = 5 bees (10 flights)
+        Single-direction preference. Mean heading: 63.9°.
+        95% confidence arc: 58.6° to 69.2°.
+        The preference turns with the pattern (p = 0.0042).
+        Allowing for the room: 63.7° (arc 59.5° to 68.2°).
+      """)
+  })
+}
+
+test "any number is an angle, even a code such as -999" with scenarios {
+  input = """
+    bee|treatment|pattern|exit
+    a|uv|0|-999
+    b|uv|1e3|+11.5
+    c|uv|-.5|360000000000000000000000000000075.
+    d|uv|720|8.8E1
+    e|uv|-90|-4
+
+    """
+  with_tool(() => {
+    expect run_command("-", input: input).stdout.contains("""
+      uv: n = 5 bees (5 flights)
+        Single-direction preference. Mean heading: 84.4°.
+        95% confidence arc: 76.6° to 92.1°.
+        The preference turns with the pattern (p = 0.0179).
+        Allowing for the room: 85.1° (arc 78.5° to 93.0°).
+      """)
+  })
+}
+
 test "--alpha sets what's significant" with scenarios {
   input = header + "a,uv,0,10\nb,uv,90,100\nc,uv,355,5\n"
   with_tool(() => {
@@ -91,6 +141,11 @@ test "from the room, the pattern's cells still have to be angles" with scenarios
     expect run_command("--from room", input: header + "a,uv,,10\n")
       == CommandResult { exit_code: 1, stderr: "headings: line 2: pattern is empty\n" }
     expect run_command("--from room", input: header + "a,uv,up,10\n").exit_code == 1
+    expect run_command("--from room", input: header + "a,uv,0,10\n\nb,uv,NA,20\n")
+      == CommandResult {
+        exit_code: 1,
+        stderr: "headings: line 4: pattern should be a number of degrees, but is \"NA\"\n",
+      }
   })
 }
 
@@ -114,6 +169,10 @@ fn expect_refusal(input: Str, line: Int) {
   })
 }
 
+test "a bee is in two treatments even if its name's case differs" with scenarios {
+  expect_refusal(header + "a,uv,0,10\nb,green,0,20\nA,green,90,120\n", line: 4)
+}
+
 test "two ditto marks don't join their rows, whatever else is in them" with scenarios {
   dittos = each("\",uv,0,200,\n\",uv,0,20,\"slow, tired\"\n", "\",uv,0,200\n\",uv,0,20,tired\n")
   expect_refusal(noted_header + "a,uv,0,10,\n" + dittos + "b,uv,0,15,\nc,uv,0,5,\n", line: 3)
@@ -135,8 +194,10 @@ test "a ditto mark that a spreadsheet saved isn't a bee" with scenarios {
 
 test "a missing file exits with 2" with scenarios {
   with_tool(() => {
-    expect run_command("x")
-      == CommandResult { exit_code: 2, stderr: "headings: \"x\": no such file or folder\n" }
+    expect run_command("missing.csv") == CommandResult {
+      exit_code: 2,
+      stderr: "headings: \"missing.csv\": no such file or folder\n",
+    }
   })
 }
 

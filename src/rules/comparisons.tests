@@ -37,6 +37,19 @@ test "treatments are compared if there are several" {
   expect not report_on(two_treatments("green")[..1]).contains("Comparisons")
 }
 
+test "a sampled comparison counts the real split with the shuffles, and gives its seed" {
+  treatments = [("green", 13), ("uv", 133)].map(((name, first)) => {
+    named(name, one_flight_each(List.filled_by(14, i => first + 3 * i)))
+  })
+
+  expect report_on(treatments, shuffling: Shuffling { count: 199, seed: 7 }).ends_with("""
+    Comparisons, by shuffling whole bees (seed 7)
+      treatments   splits       p  adjusted p  result
+      green vs uv     200  0.0050      0.0050  different
+
+    """)
+}
+
 test "each pair's row has the p of that pair alone, and its own adjusted p" (seed: u32) {
   var rng = random.new(seed)
   rows = experiment(edit rng)
@@ -75,6 +88,20 @@ test "a pair that could never differ has too few bees, and still counts in the c
       dark vs green   all 4  1.0000      1.0000  too few bees
       dark vs uv      all 5  1.0000      1.0000  too few bees
       green vs uv    all 35  0.0286      0.1714  not significant
+
+    """)
+}
+
+test "after Holm's correction, three treatments of four bees don't differ, however far apart" {
+  treatments = [("blue", 0), ("green", 120), ("uv", 240)].map(((name, turn)) => {
+    named(name, one_flight_each([22, 27, 32, 39].map(heading => heading + turn)))
+  })
+
+  expect report_on(treatments).ends_with("""
+      treatments     splits       p  adjusted p  result
+      blue vs green  all 70  0.0286      0.0857  not significant
+      blue vs uv     all 70  0.0286      0.0857  not significant
+      green vs uv    all 70  0.0286      0.0857  not significant
 
     """)
 }

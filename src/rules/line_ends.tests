@@ -20,6 +20,16 @@ test "a line that one stray bee makes says which end the others favor" {
     """)
 }
 
+test "a line whose arc is too wide to determine still has its bees counted" {
+  headings = List.filled(13, 30) + List.filled(12, 210) + List.filled(7, 120) + List.filled(6, 300)
+  expect section_with(headings).starts_with("""
+    uv: n = 38 bees (38 flights)
+      Two-ended preference. Mean headings: 30.0° and 210.0°.
+      95% confidence arc: too wide to determine.
+      Bees at each end: 19.50 and 18.50. Neither end is significantly favored (p = 1.0000).
+    """)
+}
+
 test "a bee is shared between the ends, and a flight at right angles counts half to each" {
   bees = [
     bee([40, 45, 220, 35]),
