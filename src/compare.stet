@@ -72,9 +72,16 @@ fn smallest_p_value(first: Size, second: Size) -> F64 {
   (if first == second { 2.0 * one_split } else { one_split }) / splits
 }
 
-pub fn Comparison.needs_caution(self, alpha: F64) -> Bool {
+pub fn Comparison.may_differ_only_in_flights(self, alpha: F64) -> Bool {
   @verdict(alpha) == :different
     and (@first.is_thin_beside(@second) or @second.is_thin_beside(@first))
+}
+
+// True if even a split that beat every shuffle would be above the level after Holm's correction.
+// More shuffles are no help if every split has been tried.
+pub fn has_too_few_shuffles(comparisons: [Comparison], shuffling: Shuffling, alpha: F64) -> Bool {
+  lowest_possible = F64(comparisons.size) / (F64(shuffling.count) + 1.0)
+  lowest_possible > alpha and comparisons.any(pair => not pair.tally.is_exact)
 }
 
 pub fn all_pairs(treatments: [Treatment], shuffling: Shuffling) -> List<Comparison> {

@@ -74,7 +74,9 @@ fn treatment_section(treatment: Treatment, alpha: Alpha, origin: Origin) -> Text
 
   found = summary.summarize(treatment.bees, alpha)
   title(treatment)
-    + indent(verdict(found.preference, alpha) + ends_line(treatment.bees, found.preference, alpha))
+    + indent(
+      preference_lines(found.preference, alpha) + ends_line(treatment.bees, found.preference, alpha)
+    )
     + indent(room_lines(treatment.bees, found.preference, alpha, origin))
     + "\n"
     + indent(model_table(found, treatment.bees.size))
@@ -99,7 +101,7 @@ fn mean_headings(preference: Preference?) -> List<Angle> {
   }
 }
 
-fn verdict(preference: Preference?, alpha: Alpha) -> Text {
+fn preference_lines(preference: Preference?, alpha: Alpha) -> Text {
   claim (result == "No significant preference.\n") == (preference is none)
   claim if preference is some(given) { result.contains(degrees(given.mean)) }
 
@@ -174,12 +176,8 @@ fn turning_lines(turning: room.Turning) -> Text {
 fn pull_line(bees: [Bee], alpha: Alpha) -> Text {
   claim if room.has_one_heading(bees) { result == "" }
 
-  p_value = room.pull_p_value(bees)
-  if p_value <= alpha {
-    "Caution: the bees favor part of the room ({p_in_words(p_value)}). See --from room.\n"
-  } else {
-    ""
-  }
+  p_value = room.significant_pull(bees, alpha) else return ""
+  "Caution: the bees favor part of the room ({p_in_words(p_value)}). See --from room.\n"
 }
 
 fn model_table(found: Summary, bee_count: Int) -> Text {
@@ -215,11 +213,10 @@ fn comparison_section(comparisons: [Comparison], alpha: Alpha, shuffling: Shuffl
 
   var body = unicode.format_table(rows, [:left, :right, :right, :right])
   for pair in comparisons {
-    if pair.needs_caution(alpha) { body.add(caution(pair)) }
+    if pair.may_differ_only_in_flights(alpha) { body.add(flights_per_bee_caution(pair)) }
   }
 
-  lowest_possible = F64(comparisons.size) / (F64(shuffling.count) + 1.0)
-  if lowest_possible > alpha and comparisons.any(pair => not pair.tally.is_exact) {
+  if compare.has_too_few_shuffles(comparisons, shuffling, alpha) {
     body.add("With so few shuffles, no pair could be significant. Raise --shuffles.\n")
   }
 
@@ -228,7 +225,7 @@ fn comparison_section(comparisons: [Comparison], alpha: Alpha, shuffling: Shuffl
 
 fn pair_name(pair: Comparison) -> Text { "{pair.first.name} vs {pair.second.name}" }
 
-fn caution(pair: Comparison) -> Text {
+fn flights_per_bee_caution(pair: Comparison) -> Text {
   name = printf.replace_control_chars(pair_name(pair))
   means = [pair.first, pair.second].map(side => side.flights_per_bee().round_to(1).to_fixed(1))
   "Caution: {name} may differ only in flights per bee ({means.join(" and ")}).\n"

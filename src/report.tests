@@ -41,17 +41,18 @@ test "a tiny p-value isn't shown as zero" {
 
 test "an arc that can't be determined is said to be so" {
   preference = Preference { model: :single_direction, mean: 0, arc: none }
-  expect verdict(preference, 0.001).ends_with("\n99.9% confidence arc: too wide to determine.\n")
+  expect preference_lines(preference, 0.001)
+    .ends_with("\n99.9% confidence arc: too wide to determine.\n")
 }
 
 test "an arc is labeled with its own confidence" {
   (alpha, label) = each((0.01, "99%"), (0.05, "95%"), (0.1, "90%"), (0.7, "30%"))
-  expect verdict(Preference { model: :single_direction, mean: 0, arc: none }, alpha)
+  expect preference_lines(Preference { model: :single_direction, mean: 0, arc: none }, alpha)
     .contains("\n{label} confidence arc")
 }
 
 test "no arc is labeled as certain" {
-  expect verdict(Preference { model: :single_direction, mean: 0, arc: none }, 1e-20)
+  expect preference_lines(Preference { model: :single_direction, mean: 0, arc: none }, 1e-20)
     .contains("\n1 − 1e-20 confidence arc")
 }
 

@@ -54,6 +54,16 @@ fn supports(link_mean: Vector, usual_mean: Vector) -> Bool {
   without_noise(link_mean) != vector.zero and link_mean.angle_to(usual_mean) < 90 * angle.degree
 }
 
+// Returns the p of the room's pull, but only if the bees are found to favor part of the room.
+pub fn significant_pull(bees: [Bee], alpha: Alpha) -> F64? {
+  require bees.size > 0
+
+  claim if has_one_heading(bees) or bees.size == 1 { result is none }
+
+  p_value = pull_p_value(bees)
+  if p_value <= alpha { p_value } else { none }
+}
+
 // Returns the p of the room's pull on the bees. If they ignore the room, their headings from the
 // pattern don't depend on how it was set.
 pub fn pull_p_value(bees: [Bee]) -> F64 {

@@ -124,7 +124,7 @@ fn Lab.trials(self) -> List<Outcome> {
       none
     }
 
-    Outcome { preference, allowance, has_caution: pull_p_value(bees) <= 0.05 }
+    Outcome { preference, allowance, has_caution: significant_pull(bees, 0.05) is not none }
   })
 }
 
