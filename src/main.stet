@@ -4,6 +4,7 @@ import io
 import system
 import ./bees
 import ./compare
+import ./findings { Findings }
 import ./flights
 import ./report
 import ./summary
@@ -27,23 +28,30 @@ fn read_input(file: cli.FileOrDash?) -> List<u8> { io.reader_or_stdin(file?.path
 fn analyze(input: [u8], options: Options) -> Text {
   // The report is about all of the input's flights, and uses the origin and level that were asked
   // for.
-  claim before report.write(treatments, alpha, _, origin) {
+  claim before report.write(found, _, alpha, _, origin) {
     alpha == options.alpha and origin == options.from and any flights.parse(parsed) returned all {
-      parsed == input and bees.is_grouping_of(treatments, flights.measured_from(options.from, all))
+      parsed == input and any bees.into_treatments(_) returned treatments {
+        bees.is_grouping_of(treatments, flights.measured_from(origin, all))
+          and found.size == treatments.size
+          and every i, treatment in treatments {
+            identical(found[i], Findings(treatment, alpha, origin))
+          }
+      }
     }
   }
 
-  // The shifts are only added at its end, and are those of the same treatments at the same level.
+  // The shifts are only added at its end, and are read from the same findings.
   claim if succeeds {
-    last report.write(reported, _, _, _) returned written
-      and result
-        == written + if options.shifts { report.shift_lines(reported, options.alpha) } else { "" }
+    last report.write(reported, _, _, _, _) returned written
+      and result == written + if options.shifts { report.shift_lines(reported) } else { "" }
   }
 
   treatments = bees.into_treatments(flights.measured_from(options.from, flights.parse(input)))
+  found = treatments.map(treatment => Findings(treatment, options.alpha, options.from))
   shuffling = compare.Shuffling { count: options.shuffles, seed: options.seed }
-  text = report.write(treatments, options.alpha, shuffling, options.from)
-  if options.shifts { text + report.shift_lines(treatments, options.alpha) } else { text }
+  comparisons = compare.all_pairs(treatments, shuffling)
+  text = report.write(found, comparisons, options.alpha, shuffling, options.from)
+  if options.shifts { text + report.shift_lines(found) } else { text }
 }
 
 // Prints the message on standard error, with any control characters escaped, and returns the code.

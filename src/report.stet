@@ -1,87 +1,68 @@
-// Puts the results into words.
+// Puts the results into words. They're decided in findings, compare and shift.
 import printf
 import unicode
 import ./angle { Angle }
-import ./bees { Bee, Treatment }
+import ./bees { Treatment }
 import ./compare { Comparison, Shuffling }
-import ./ends
-import ./flights { Name, Origin }
-import ./room
+import ./ends { Balance }
+import ./findings { Findings }
+import ./flights { Origin }
+import ./room { Turning }
 import ./rose
-import ./shift { Bearing, Shift }
+import ./shift { Shift }
 import ./summary { Alpha, Arc, Preference, Summary }
 import ./von_mises { Model }
 
 pub fn write(
-  treatments: [Treatment],
+  treatments: [Findings],
+  comparisons: [Comparison],
   alpha: Alpha,
   shuffling: Shuffling,
-  origin: Origin = :pattern,
+  origin: Origin,
 ) -> Text {
-  // Wherever it is in the report, an angle is written or marked only for a significant preference.
-  claim before degrees(_) {
-    last summary.summarize(_, _) returned found and found.is_significant(alpha)
-  }
+  // Only a treatment's section writes or marks an angle.
+  claim never uses degrees except [treatment_section]
+  claim never uses rose.draw except [treatment_section]
 
-  claim before rose.draw(drawn, marks) {
-    last summary.summarize(summarized, _) returned found
-      and summarized == drawn
-      and marks.is_empty() != found.is_significant(alpha)
-  }
-
-  // Bees are counted at the ends of a line only if it's their own two-ended preference.
-  claim before ends.balance(counted, _, _) {
-    last summary.summarize(summarized, _) returned found
-      and summarized == counted
-      and found.preference?.model == Model.two_ended
-  }
-
-  // It's the treatment's own preference that's checked against the room, in its own model.
-  claim before room.turning(checked, model, level) {
-    level == alpha
-      and last summary.summarize(summarized, _) returned found
-      and summarized == checked
-      and found.preference?.model == model
-  }
-
-  // Each treatment has its section, at the level that was asked for.
-  claim every treatment in treatments {
-    result.contains(treatment_section(treatment, alpha, origin))
-  }
+  // Each treatment has its section.
+  claim every found in treatments { result.contains(treatment_section(found)) }
 
   heading = "Headings are measured from the {origin.name}. Significance level: {alpha}.\n"
     + "In a rose, a petal's area shows its share of the bees, and M marks a mean heading.\n"
-  var sections = treatments.map(treatment => treatment_section(treatment, alpha, origin))
-  if treatments.size > 1 {
-    sections.push(comparison_section(compare.all_pairs(treatments, shuffling), alpha, shuffling))
+  var sections = treatments.map(found => treatment_section(found))
+  if not comparisons.is_empty() {
+    sections.push(comparison_section(comparisons, alpha, shuffling))
   }
 
   ([heading] + sections).join("\n")
 }
 
-fn treatment_section(treatment: Treatment, alpha: Alpha, origin: Origin) -> Text {
-  spec summarized = summary.summarize(treatment.bees, alpha)
-  claim if not summarized.is_significant(alpha) {
-    result
-      == title(treatment)
-        + indent("No significant preference.\n")
-        + indent(if origin == :pattern { pull_line(treatment.bees, alpha) } else { "" })
-        + "\n"
-        + indent(model_table(summarized, treatment.bees.size))
-        + "\n"
-        + indent(rose.draw(treatment.bees, []))
+fn treatment_section(found: Findings) -> Text {
+  // An angle is written or marked only for a significant preference.
+  spec is_significant = found.summary.is_significant(found.alpha)
+  claim before degrees(_) { is_significant }
+  claim before rose.draw(drawn, marks) {
+    drawn == found.treatment.bees and marks.is_empty() != is_significant
   }
 
-  found = summary.summarize(treatment.bees, alpha)
-  title(treatment)
-    + indent(
-      preference_lines(found.preference, alpha) + ends_line(treatment.bees, found.preference, alpha)
-    )
-    + indent(room_lines(treatment.bees, found.preference, alpha, origin))
+  claim if not is_significant {
+    result
+      == title(found.treatment)
+        + indent("No significant preference.\n")
+        + indent(pull_line(found.room_pull))
+        + "\n"
+        + indent(model_table(found.summary, found.treatment.bees.size))
+        + "\n"
+        + indent(rose.draw(found.treatment.bees, []))
+  }
+
+  title(found.treatment)
+    + indent(preference_lines(found.summary.preference, found.alpha) + ends_line(found.balance))
+    + indent(turning_lines(found.turning) + pull_line(found.room_pull))
     + "\n"
-    + indent(model_table(found, treatment.bees.size))
+    + indent(model_table(found.summary, found.treatment.bees.size))
     + "\n"
-    + indent(rose.draw(treatment.bees, mean_headings(found.preference)))
+    + indent(rose.draw(found.treatment.bees, mean_headings(found.summary.preference)))
 }
 
 fn title(treatment: Treatment) -> Text {
@@ -133,12 +114,10 @@ fn confidence_arcs(preference: Preference) -> Text {
 
 fn span(arc: Arc) -> Text { "{degrees(arc.from)} to {degrees(arc.to)}" }
 
-// A few stray bees are enough to make a line, so this says how evenly its ends are used.
-fn ends_line(bees: [Bee], preference: Preference?, alpha: Alpha) -> Text {
-  claim result.is_empty() == (preference?.model != Model.two_ended)
+fn ends_line(balance: Balance?) -> Text {
+  claim result.is_empty() == (balance is none)
 
-  some(Preference { model: :two_ended, mean, .. }) = preference else return ""
-  ends.Balance { first, second, p_value, finding } = ends.balance(bees, mean, alpha)
+  some(Balance { first, second, p_value, finding }) = balance else return ""
   words = match finding {
     :neither => "Neither end is significantly favored"
     :most_bees(end) => "Most bees favor {degrees(end)}"
@@ -152,19 +131,11 @@ fn ends_line(bees: [Bee], preference: Preference?, alpha: Alpha) -> Text {
   "Bees at each end: {counts}. {words} ({p_in_words(p_value)}).\n"
 }
 
-fn room_lines(bees: [Bee], preference: Preference?, alpha: Alpha, origin: Origin) -> Text {
-  // The report from the room has none of these, and without a preference there's no direction.
-  claim if origin == :room { result == "" }
-  claim if origin == :pattern and preference is none { result == pull_line(bees, alpha) }
+fn turning_lines(turning: Turning?) -> Text {
+  claim if turning is none { result == "" }
 
-  if origin == :room { return "" }
-
-  found = preference else return pull_line(bees, alpha)
-  turning_lines(room.turning(bees, found.model, alpha)) + pull_line(bees, alpha)
-}
-
-fn turning_lines(turning: room.Turning) -> Text {
-  match turning {
+  checked = turning else return ""
+  match checked {
     :cannot_tell => "Caution: these pattern angles can't tell the pattern from the room.\n"
     :not_shown(p_value) =>
       "Caution: the preference isn't shown to turn with the pattern ({p_in_words(p_value)}).\n"
@@ -173,10 +144,10 @@ fn turning_lines(turning: room.Turning) -> Text {
   }
 }
 
-fn pull_line(bees: [Bee], alpha: Alpha) -> Text {
-  claim if room.has_one_heading(bees) { result == "" }
+fn pull_line(room_pull: F64?) -> Text {
+  claim result.is_empty() == (room_pull is none)
 
-  p_value = room.significant_pull(bees, alpha) else return ""
+  p_value = room_pull else return ""
   "Caution: the bees favor part of the room ({p_in_words(p_value)}). See --from room.\n"
 }
 
@@ -232,36 +203,28 @@ fn flights_per_bee_caution(pair: Comparison) -> Text {
 }
 
 // These follow the comparisons, in the same order.
-pub fn shift_lines(treatments: [Treatment], alpha: Alpha) -> Text {
-  // Each pair's line is made from its own names, and its own bearings at this level.
+pub fn shift_lines(treatments: [Findings]) -> Text {
+  // Each pair's line is made from its own findings.
   claim result
     == compare.pairs_below(treatments.size)
-      .map(
-        ((a, b)) => shift_line(
-          treatments[a].name,
-          shift.bearing(treatments[a].bees, alpha),
-          treatments[b].name,
-          shift.bearing(treatments[b].bees, alpha),
-        )
-      )
+      .map(((a, b)) => shift_line(treatments[a], treatments[b]))
       .join("")
   claim if treatments.size < 2 { result == "" }
 
-  bearings = treatments.map(treatment => shift.bearing(treatment.bees, alpha))
   compare.pairs_below(treatments.size)
-    .map(((a, b)) => shift_line(treatments[a].name, bearings[a], treatments[b].name, bearings[b]))
+    .map(((a, b)) => shift_line(treatments[a], treatments[b]))
     .join("")
 }
 
 // Without a preference there's no mean to subtract, and any shift would give a direction away.
-fn shift_line(from: Name, first: Bearing?, to: Name, second: Bearing?) -> Text {
-  claim result.is_empty() == (first is none or second is none)
-  claim if first is some(start) and second is some(end) {
+fn shift_line(from: Findings, to: Findings) -> Text {
+  claim result.is_empty() == (shift.bearing(from) is none or shift.bearing(to) is none)
+  claim if shift.bearing(from) is some(start) and shift.bearing(to) is some(end) {
     result.contains(shift_in_words(shift.between(start, end)))
   }
 
-  (some(start), some(end)) = (first, second) else return ""
-  names = printf.replace_control_chars("{from.text} to {to.text}")
+  (some(start), some(end)) = (shift.bearing(from), shift.bearing(to)) else return ""
+  names = printf.replace_control_chars("{from.treatment.name.text} to {to.treatment.name.text}")
   "  Shift from {names}: {shift_in_words(shift.between(start, end))}.\n"
 }
 

@@ -1,5 +1,6 @@
 // The report's numbers, labels and names. The tests of its rules are in rules/, and use the helpers
 // here.
+import ./bees { Bee }
 import ./samples { bee, named, one_flight_each }
 
 pub const usual = Shuffling { count: 9999, seed: 1 }
@@ -9,11 +10,12 @@ pub fn report_on(
   alpha: Alpha = 0.05,
   shuffling: Shuffling = usual,
 ) -> Text {
-  write(treatments, alpha, shuffling)
+  found = treatments.map(treatment => Findings(treatment, alpha, :pattern))
+  write(found, compare.all_pairs(treatments, shuffling), alpha, shuffling, :pattern)
 }
 
 pub fn section_of(bees: [Bee], alpha: Alpha = 0.05, origin: Origin = :pattern) -> Text {
-  treatment_section(named("uv", bees), alpha, origin)
+  treatment_section(Findings(named("uv", bees), alpha, origin))
 }
 
 // Each heading is the only flight of a bee.
@@ -68,7 +70,8 @@ test "a treatment's name can't control the terminal" {
 }
 
 test "a treatment's name can't control the terminal or break the line in a shift" {
-  expect shift_lines(two_treatments("a\u{1b}[2J\nb"), 0.05)
+  treatments = two_treatments("a\u{1b}[2J\nb")
+  expect shift_lines(treatments.map(treatment => Findings(treatment, 0.05, :pattern)))
     == "  Shift from a\u{fffd}[2J\u{fffd}b to uv: +90.0°.\n"
 }
 

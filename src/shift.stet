@@ -1,8 +1,6 @@
 // Measures how far the preferred heading turns from one treatment to another.
 import ./angle { Angle, degree, full_turn }
-import ./bees { Bee }
-import ./ends
-import ./summary { Alpha }
+import ./findings { Findings }
 
 const tenth = degree / 10
 
@@ -11,26 +9,22 @@ pub data Bearing { mean: Angle, is_line: Bool }
 
 // A few stray bees are enough to make a line, which would hide that all the others had reversed. So
 // an end that most bees favor counts as a single direction.
-pub fn bearing(bees: [Bee], alpha: Alpha) -> Bearing? {
-  require bees.size > 0
-
-  spec summarized = summary.summarize(bees, alpha)
-  claim (result is not none) == summarized.is_significant(alpha)
-  claim if summarized.preference is some(given) {
-    result == match (given.model, ends.balance(bees, given.mean, alpha).finding) {
+pub fn bearing(found: Findings) -> Bearing? {
+  claim (result is not none) == found.summary.is_significant(found.alpha)
+  claim if found.summary.preference is some(given) {
+    result == match (given.model, found.balance?.finding) {
       (:single_direction, _) => Bearing { mean: given.mean, is_line: false }
-      (:two_ended, :most_bees(end)) => Bearing { mean: end, is_line: false }
+      (:two_ended, some(:most_bees(end))) => Bearing { mean: end, is_line: false }
       (:two_ended, _) => Bearing { mean: given.mean, is_line: true }
     }
   }
 
-  found = try summary.summarize(bees, alpha).preference
-  is_line = found.model == :two_ended
-  if is_line and ends.balance(bees, found.mean, alpha).finding is :most_bees(end) {
+  preference = try found.summary.preference
+  if found.balance?.finding is some(:most_bees(end)) {
     return Bearing { mean: end, is_line: false }
   }
 
-  Bearing { mean: found.mean, is_line }
+  Bearing { mean: preference.mean, is_line: preference.model == :two_ended }
 }
 
 // `tenths` of a degree are positive the way that angles grow. For lines, half turns are ignored.
