@@ -1,7 +1,8 @@
 // Gathers flights into bees, and bees into treatments. From here on, the bee is the unit.
 part proofs/bees
 
-import ./flights { Departure, Flight, Name }
+import ./departure { Departure }
+import ./flights { Flight, Name }
 
 pub data Bee { key: Text, departures: List<Departure> } where departures.size > 0
 pub data Treatment { name: Name, bees: List<Bee> } where bees.size > 0

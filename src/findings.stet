@@ -2,7 +2,7 @@
 // this.
 import ./bees { Treatment }
 import ./ends { Balance }
-import ./flights { Origin }
+import ./origin { Origin }
 import ./room { Turning }
 import ./summary { Alpha, Summary }
 import ./von_mises { Model }

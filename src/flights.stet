@@ -2,43 +2,9 @@
 import csv
 import unicode
 import ./angle { Angle }
+import ./departure { Departure }
 
 pub data Flight { bee: Name, treatment: Name, departure: Departure, line: Int }
-
-// How a flight left the arena. `heading` is measured from the pattern, and `pattern` from the room.
-pub data Departure { heading: Angle, pattern: Angle }
-
-pub fn Departure.new(exit: Angle, pattern: Angle) -> Departure {
-  claim result.exit() == exit and result.pattern == pattern
-
-  Departure { heading: angle.heading(exit, pattern), pattern }
-}
-
-pub fn Departure.exit(self) -> Angle { angle.wrap(@pattern + @heading) }
-
-// What headings are measured from.
-pub type Origin = pattern | room
-
-// From the room, the flights are those that the table would have if every pattern were 0.
-pub fn measured_from(origin: Origin, take flights: List<Flight>) -> List<Flight> {
-  claim if origin == :pattern { result == flights }
-  claim if origin == :room {
-    result.size == flights.size and every i, flight in flights {
-      result[i] == Flight {
-        ..flight,
-        departure: Departure { heading: flight.departure.exit(), pattern: 0 },
-      }
-    }
-  }
-
-  if origin == :room {
-    for edit flight in flights {
-      flight.departure = Departure(flight.departure.exit(), pattern: 0)
-    }
-  }
-
-  flights
-}
 
 // Names are typed by hand, so they're compared by a key that ignores their case.
 pub data Name { text: Text, key: Text }

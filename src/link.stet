@@ -2,7 +2,7 @@
 // one vector, so the usual p, mean and arc can be taken from it.
 import ./angle { Angle }
 import ./bees { Bee }
-import ./flights { Departure }
+import ./departure { Departure }
 import ./vector { Vector }
 import ./von_mises { Model, without_noise }
 

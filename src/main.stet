@@ -6,6 +6,7 @@ import ./bees
 import ./compare
 import ./findings { Findings }
 import ./flights
+import ./origin { Origin, measured_from }
 import ./report
 import ./summary
 
@@ -14,7 +15,7 @@ import ./summary
 // it reads standard input.
 data Options {
   file: cli.FileOrDash?,
-  from: flights.Origin = :pattern,        // what headings are measured from
+  from: Origin = :pattern,                // what headings are measured from
   alpha: summary.Alpha = 0.05,            // the significance level
   shuffles: compare.ShuffleCount = 9999,  // how many shuffles compare each pair of treatments
   seed: Int = 1,                          // the seed for those shuffles
@@ -31,7 +32,7 @@ fn analyze(input: [u8], options: Options) -> Text {
   claim before report.write(found, _, alpha, _, origin) {
     alpha == options.alpha and origin == options.from and any flights.parse(parsed) returned all {
       parsed == input and any bees.into_treatments(_) returned treatments {
-        bees.is_grouping_of(treatments, flights.measured_from(origin, all))
+        bees.is_grouping_of(treatments, measured_from(origin, all))
           and found.size == treatments.size
           and every i, treatment in treatments {
             identical(found[i], Findings(treatment, alpha, origin))
@@ -46,7 +47,7 @@ fn analyze(input: [u8], options: Options) -> Text {
       and result == written + if options.shifts { report.shift_lines(reported) } else { "" }
   }
 
-  treatments = bees.into_treatments(flights.measured_from(options.from, flights.parse(input)))
+  treatments = bees.into_treatments(measured_from(options.from, flights.parse(input)))
   found = treatments.map(treatment => Findings(treatment, options.alpha, options.from))
   shuffling = compare.Shuffling { count: options.shuffles, seed: options.seed }
   comparisons = compare.all_pairs(treatments, shuffling)

@@ -12,7 +12,7 @@ pub fn with_tool(scene: fn()) {
 pub fn report_for(
   rows: [Row],
   alpha: summary.Alpha = 0.05,
-  from: flights.Origin = :pattern,
+  from: Origin = :pattern,
   shuffles: compare.ShuffleCount = 199,
   shifts: Bool = false,
 ) -> Text {
@@ -25,11 +25,7 @@ pub fn section_for(rows: [Row], alpha: summary.Alpha) -> Text {
 }
 
 // Returns the lines that --shifts adds.
-pub fn shifts_for(
-  rows: [Row],
-  alpha: summary.Alpha = 0.05,
-  from: flights.Origin = :pattern,
-) -> Text {
+pub fn shifts_for(rows: [Row], alpha: summary.Alpha = 0.05, from: Origin = :pattern) -> Text {
   report_for(rows, alpha, from, shuffles: 1, shifts: true)
       .strip_prefix(report_for(rows, alpha, from, shuffles: 1))
     else panic("the option only adds lines")

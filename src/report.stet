@@ -6,7 +6,7 @@ import ./bees { Treatment }
 import ./compare { Comparison, Shuffling }
 import ./ends { Balance }
 import ./findings { Findings }
-import ./flights { Origin }
+import ./origin { Origin }
 import ./room { Turning }
 import ./rose
 import ./shift { Shift }

@@ -1,7 +1,7 @@
 // Tells what the pattern does to the bees from what the room does.
 import ./angle
 import ./bees { Bee }
-import ./flights { Departure }
+import ./departure { Departure }
 import ./link
 import ./summary { Alpha, Preference }
 import ./vector { Vector }

@@ -1,5 +1,4 @@
 import random
-import ./flights { Departure }
 import ./samples { bee_from, bees_in_a_room, plain_link }
 
 fn Turning.p_value(self) -> F64? {

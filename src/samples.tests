@@ -4,7 +4,8 @@ import math
 import random
 import ./angle { Angle }
 import ./bees { Bee, Treatment }
-import ./flights { Departure, Name }
+import ./departure { Departure }
+import ./flights { Name }
 import ./vector { Vector }
 
 pub fn bee(degrees: [Int]) -> Bee {
