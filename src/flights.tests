@@ -25,6 +25,10 @@ test "a table is read however a spreadsheet saved it" {
   ]
 }
 
+test "only the file's first byte-order mark is removed" {
+  expect parse("\u{feff}" + header + "\u{feff}a,uv,0,1\n")[0].bee.text == "\u{feff}a"
+}
+
 test "other columns are ignored, whatever their names" {
   names = each("note,note", "Temp,temp", " , ", "note,a;b;c;d;e;f;g")
   expect refusal("bee,treatment,pattern,exit,{names}\na,uv,0,1,x,1;2;3;4;5;6;7\n") == "accepted"
@@ -42,10 +46,8 @@ test "a row that can't be read is named" {
   expect refusal(header + "a,uv,,1\n") == "line 2: pattern is empty"
   expect refusal(header + "a,uv,0,NA\n")
     == `line 2: exit should be a number of degrees, but is "NA"`
-  expect parse(header + "a,uv,0,1\na,uv,0,12,5\n") fails Problem.not_csv(csv.ParseError {
-    line: 3,
-    kind: :wrong_cell_count,
-  })
+  expect refusal(header + "a,uv,0,1\na,uv,0,12,5\n")
+    == "a row has a different number of cells than the header, on line 3"
 }
 
 test "two ditto marks don't swallow the flights between them" {
@@ -64,9 +66,8 @@ test "a file that isn't a table of flights is refused" {
   expect refusal(each("", "\n", header)) == "the file has no flights"
   expect refusal("bee,treatment,exit\na,uv,1\n") == "the header has no column named pattern"
   expect refusal([0xff, 0xfe]) == "the file isn't UTF-8 text"
-  expect parse("bee,treatment,pattern,exit,Exit\na,uv,0,1,2\n") fails Problem.not_csv(
-    csv.ParseError { line: 1, kind: :duplicate_column }
-  )
+  expect refusal("bee,treatment,pattern,exit,Exit\na,uv,0,1,2\n")
+    == "two columns have the same name, on line 1"
 }
 
 test "damaged input doesn't crash or hang the reader" (position: u16, new_byte: u8?) {
