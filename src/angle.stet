@@ -22,6 +22,13 @@ pub fn wrap(microdegrees: Int) -> Angle {
 
 pub fn opposite(direction: Angle) -> Angle { wrap(direction + full_turn / 2) }
 
+// Angles and shifts are reported in tenths of a degree. A half rounds up, so this may be a full
+// turn.
+pub fn to_tenths(size: Angle) -> Int {
+  tenth = degree / 10
+  (size + tenth / 2) / tenth
+}
+
 pub fn from_radians(radians: F64) -> Angle {
   wrap((radians.to_degrees() * F64(degree)).round().to_int() else panic("an angle is finite"))
 }

@@ -230,16 +230,13 @@ fn shift_line(from: Findings, to: Findings) -> Text {
 
 fn shift_in_words(turn: Shift) -> Text {
   sign = if turn.tenths > 0 { "+" } else if turn.tenths < 0 { "-" } else { "" }
-  size = turn.tenths.abs()
-  "{sign}{size / 10}.{size % 10}°" + if turn.is_as_lines { " (as lines)" } else { "" }
+  "{sign}{tenths_in_words(turn.tenths.abs())}" + if turn.is_as_lines { " (as lines)" } else { "" }
 }
 
 // It's wrapped after it's rounded, so that 359.96° doesn't print as 360.0°.
-fn degrees(direction: Angle) -> Text {
-  tenth = angle.degree / 10
-  tenths = angle.wrap(direction + tenth / 2) / tenth
-  "{tenths / 10}.{tenths % 10}°"
-}
+fn degrees(direction: Angle) -> Text { tenths_in_words(angle.to_tenths(direction) % 3600) }
+
+fn tenths_in_words(tenths: Size) -> Text { "{tenths / 10}.{tenths % 10}°" }
 
 fn decimal(number: F64) -> Text {
   if number == F64.infinity() { "infinite" } else { number.round_to(2).to_fixed(2) }

@@ -1,8 +1,6 @@
 // Measures how far the preferred heading turns from one treatment to another.
-import ./angle { Angle, degree, full_turn }
+import ./angle { Angle, full_turn, to_tenths }
 import ./findings { Findings }
-
-const tenth = degree / 10
 
 // What a shift is measured from or to. For a line, `mean` is either of its ends.
 pub data Bearing { mean: Angle, is_line: Bool }
@@ -52,5 +50,3 @@ pub fn between(first: Bearing, second: Bearing) -> Shift {
   is_backward = backward < forward and size < to_tenths(period / 2)
   Shift { tenths: if is_backward { -size } else { size }, is_as_lines }
 }
-
-fn to_tenths(microdegrees: Int) -> Int { (microdegrees + tenth / 2) / tenth }

@@ -1,3 +1,5 @@
+import ./angle { degree }
+
 fn toward(mean: Int) -> Bearing { Bearing { mean: angle.wrap(mean), is_line: false } }
 
 fn along(mean: Int) -> Bearing {
