@@ -4,13 +4,14 @@
 // holds the directions for which Student's t test, with one value for each bee, doesn't reject
 // that. It assumes no von Mises shape, and needn't be symmetric.
 import math { pi }
+import ./significance { Alpha }
 import ./vector { Vector }
 
 // How far the arc reaches on each side of the mean, in radians.
 pub data Reach { below: F64, above: F64 }
 
 // Returns none if the data can't even rule out the directions at right angles to the mean.
-pub fn reach(bee_vectors: [Vector], alpha: F64) -> Reach? {
+pub fn reach(bee_vectors: [Vector], alpha: Alpha) -> Reach? {
   require bee_vectors.size >= 2
 
   // Turn the bees so that their mean lies along the x axis.
@@ -34,7 +35,7 @@ pub fn reach(bee_vectors: [Vector], alpha: F64) -> Reach? {
 }
 
 // Returns atan(t / √freedom) for the two-sided critical value t of Student's distribution.
-fn critical_angle(freedom: Int, alpha: F64) -> F64 {
+fn critical_angle(freedom: Int, alpha: Alpha) -> F64 {
   var low = 0.0, high = pi / 2.0
   for _ in 0..60 {
     middle = (low + high) / 2.0

@@ -2,7 +2,7 @@ import random
 import ./samples { Colony, one_flight_each }
 import ./von_mises { Model }
 
-fn critical_t(freedom: Int, alpha: F64) -> F64 {
+fn critical_t(freedom: Int, alpha: Alpha) -> F64 {
   F64(freedom).sqrt() * critical_angle(freedom, alpha).tan()
 }
 

@@ -2,6 +2,7 @@
 import math
 import random
 import ./bees { Bee, Treatment }
+import ./significance { Alpha }
 import ./split { Split }
 import ./von_mises { Model, rounding_noise }
 
@@ -45,12 +46,10 @@ pub table Verdict | title: Str {
   too_few_bees    | "too few bees"
 }
 
-pub fn Comparison.verdict(self, alpha: F64) -> Verdict {
+pub fn Comparison.verdict(self, alpha: Alpha) -> Verdict {
   // The sizes never make or hide a difference, and a lone bee is never evidence of likeness.
   claim (result == :different) == (@adjusted_p_value <= alpha)
-  claim if alpha < 1.0 and (@first.bee_count == 1 or @second.bee_count == 1) {
-    result != :not_significant
-  }
+  claim if @first.bee_count == 1 or @second.bee_count == 1 { result != :not_significant }
 
   if @adjusted_p_value <= alpha { return :different }
   if smallest_p_value(@first.bee_count, @second.bee_count) > alpha { return :too_few_bees }
@@ -72,14 +71,14 @@ fn smallest_p_value(first: Size, second: Size) -> F64 {
   (if first == second { 2.0 * one_split } else { one_split }) / splits
 }
 
-pub fn Comparison.may_differ_only_in_flights(self, alpha: F64) -> Bool {
+pub fn Comparison.may_differ_only_in_flights(self, alpha: Alpha) -> Bool {
   @verdict(alpha) == :different
     and (@first.is_thin_beside(@second) or @second.is_thin_beside(@first))
 }
 
 // True if even a split that beat every shuffle would be above the level after Holm's correction.
 // More shuffles are no help if every split has been tried.
-pub fn has_too_few_shuffles(comparisons: [Comparison], shuffling: Shuffling, alpha: F64) -> Bool {
+pub fn has_too_few_shuffles(comparisons: [Comparison], shuffling: Shuffling, alpha: Alpha) -> Bool {
   lowest_possible = F64(comparisons.size) / (F64(shuffling.count) + 1.0)
   lowest_possible > alpha and comparisons.any(pair => not pair.tally.is_exact)
 }

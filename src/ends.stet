@@ -1,7 +1,7 @@
 // Counts the bees at the ends of a line, and tests whether most of them favor one.
 import ./angle { Angle }
 import ./bees { Bee }
-import ./summary { Alpha }
+import ./significance { Alpha }
 
 // In `weight`, a bee is shared equally among its flights. `favoring` counts the bees that have more
 // than half of their weight here.

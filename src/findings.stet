@@ -4,7 +4,8 @@ import ./bees { Treatment }
 import ./ends { Balance }
 import ./origin { Origin }
 import ./room { Turning }
-import ./summary { Alpha, Summary }
+import ./significance { Alpha }
+import ./summary { Summary }
 import ./von_mises { Model }
 
 pub type Findings {

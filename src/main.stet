@@ -8,7 +8,7 @@ import ./findings { Findings }
 import ./flights
 import ./origin { Origin, measured_from }
 import ./report
-import ./summary
+import ./significance { Alpha }
 
 // Tests whether bees fly in a preferred direction. FILE is a CSV with a row for each flight, and
 // the columns bee, treatment, pattern and exit. Angles are in degrees. With no FILE, or with -,
@@ -16,7 +16,7 @@ import ./summary
 data Options {
   file: cli.FileOrDash?,
   from: Origin = :pattern,                // what headings are measured from
-  alpha: summary.Alpha = 0.05,            // the significance level
+  alpha: Alpha = 0.05,                    // the significance level
   shuffles: compare.ShuffleCount = 9999,  // how many shuffles compare each pair of treatments
   seed: Int = 1,                          // the seed for those shuffles
   shifts: Bool = false,                   // show how far the mean heading shifts in each pair

@@ -2,6 +2,7 @@
 // tests of the report's rules are in rules/, and use the helpers here.
 import server/scenarios { CommandResult, run_command, start_command }
 import ./experiments { Row, header, table_for }
+import ./summary
 
 pub const noted_header = "bee,treatment,pattern,exit,note\n"
 
@@ -11,7 +12,7 @@ pub fn with_tool(scene: fn()) {
 
 pub fn report_for(
   rows: [Row],
-  alpha: summary.Alpha = 0.05,
+  alpha: Alpha = 0.05,
   from: Origin = :pattern,
   shuffles: compare.ShuffleCount = 199,
   shifts: Bool = false,
@@ -20,12 +21,12 @@ pub fn report_for(
 }
 
 // Returns the report on a table of one treatment, from just after the name in its title.
-pub fn section_for(rows: [Row], alpha: summary.Alpha) -> Text {
+pub fn section_for(rows: [Row], alpha: Alpha) -> Text {
   report_for(rows, alpha).cut_text("t0: ").1 else panic("there's one treatment")
 }
 
 // Returns the lines that --shifts adds.
-pub fn shifts_for(rows: [Row], alpha: summary.Alpha = 0.05, from: Origin = :pattern) -> Text {
+pub fn shifts_for(rows: [Row], alpha: Alpha = 0.05, from: Origin = :pattern) -> Text {
   report_for(rows, alpha, from, shuffles: 1, shifts: true)
       .strip_prefix(report_for(rows, alpha, from, shuffles: 1))
     else panic("the option only adds lines")

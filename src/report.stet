@@ -10,7 +10,8 @@ import ./origin { Origin }
 import ./room { Turning }
 import ./rose
 import ./shift { Shift }
-import ./summary { Alpha, Arc, Preference, Summary }
+import ./significance { Alpha }
+import ./summary { Arc, Preference, Summary }
 import ./von_mises { Model }
 
 pub fn write(

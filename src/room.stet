@@ -3,7 +3,8 @@ import ./angle
 import ./bees { Bee }
 import ./departure { Departure }
 import ./link
-import ./summary { Alpha, Preference }
+import ./significance { Alpha }
+import ./summary { Preference }
 import ./vector { Vector }
 import ./von_mises { Model, without_noise }
 

@@ -3,11 +3,9 @@ import ./angle { Angle }
 import ./arc
 import ./bees { Bee }
 import ./rayleigh
+import ./significance { Alpha }
 import ./vector { Vector }
 import ./von_mises { Fit, Model }
-
-// The significance level.
-pub type Alpha = F64 where 0.0 < it < 1.0, "must be above 0 and below 1"
 
 // The case for one model, against the uniform one.
 pub data Evidence { fit: Fit, p_value: F64 }

@@ -8,7 +8,7 @@ import ../experiments { experiment, treatments_in }
 import ../main { report_for }
 import ../report { comparison_table, report_on, two_treatments, usual }
 import ../samples { Colony, bee, closed_test_p_value, named, one_flight_each, ways_to_choose }
-import ../summary { Alpha }
+import ../significance { Alpha }
 import ./printed { printed_pairs }
 
 fn two_flights_each() -> List<Bee> { List.filled_by(8, i => bee([10 + 5 * i, 30 + 5 * i])) }

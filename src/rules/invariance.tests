@@ -7,7 +7,7 @@ import ../experiments {
   with_one_bee_repeated,
 }
 import ../main { p_values_for, report_for, section_for, shifts_for }
-import ../summary { Alpha }
+import ../significance { Alpha }
 import ./printed { room_lines, without_flight_counts, without_room_lines }
 
 fn verdict_for(rows: [Row], alpha: Alpha) -> Text { section_for(rows, alpha).lines()[1] }

@@ -5,7 +5,8 @@ import ../main { report_for, section_for }
 import ../report { section_of }
 import ../room
 import ../samples { bee_from, bees_in_a_room, plain_link }
-import ../summary { Alpha }
+import ../significance { Alpha }
+import ../summary
 import ./printed { plain_p, room_lines, without_room_lines }
 
 test "a preference that comes from the room isn't shown to turn with the pattern" {

@@ -4,7 +4,7 @@ import server/scenarios { run_command }
 import ../experiments { Row, experiment, header, one_treatment, treatments_in }
 import ../main { p_values_for, report_for, section_for, with_tool }
 import ../report { section_with }
-import ../summary { Alpha }
+import ../significance { Alpha }
 import ./shifts { expect_shifts }
 
 // The numbers come from a separate program, which searched a grid for the likelihood and the arc.
