@@ -4,7 +4,8 @@ import random
 import ./bees { Bee, Treatment }
 import ./significance { Alpha }
 import ./split { Split }
-import ./von_mises { Model, rounding_noise }
+import ./vector { rounding_noise }
+import ./von_mises { Model }
 
 pub type ShuffleCount = Int where it >= 1, "must be at least 1"
 

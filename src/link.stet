@@ -3,8 +3,8 @@
 import ./angle { Angle }
 import ./bees { Bee }
 import ./departure { Departure }
-import ./vector { Vector }
-import ./von_mises { Model, without_noise }
+import ./vector { Vector, without_noise }
+import ./von_mises { Model }
 
 // Returns each bee's mean of (first − its mean) × (second − its mean), as complex numbers.
 pub fn vectors(

@@ -5,8 +5,8 @@ import ./departure { Departure }
 import ./link
 import ./significance { Alpha }
 import ./summary { Preference }
-import ./vector { Vector }
-import ./von_mises { Model, without_noise }
+import ./vector { Vector, without_noise }
+import ./von_mises { Model }
 
 // Whether a preference turns with the pattern. `allowance` is what's left of it without the room.
 pub type Turning =

@@ -91,7 +91,7 @@ fn choose_model(single_direction: Evidence, two_ended: Evidence, alpha: Alpha) -
     (false, false) => none
     (true, false) => :single_direction
     (false, true) => :two_ended
-    (true, true) if lead > von_mises.rounding_noise => :two_ended
+    (true, true) if lead > vector.rounding_noise => :two_ended
     (true, true) => :single_direction
   }
 }

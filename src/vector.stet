@@ -31,6 +31,14 @@ fn mean_of(vectors: [Vector], component: fn(Vector) -> F64) -> F64 {
   F64(Int(total / vectors.size)) / steps_per_unit
 }
 
+// Vectors that cancel leave rounding errors far below this.
+pub const rounding_noise = 1e-9
+
+// Bees with the same rounding error would otherwise seem to agree on a direction.
+pub fn without_noise(mean: Vector) -> Vector {
+  if mean.length() < rounding_noise { zero } else { mean }
+}
+
 pub fn Vector.minus(self, other: Vector) -> Vector { Vector { x: @x - other.x, y: @y - other.y } }
 
 // Multiplies them as complex numbers, which adds their directions.

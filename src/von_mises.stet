@@ -3,7 +3,7 @@
 import math { tau }
 import ./angle { Angle }
 import ./bees { Bee }
-import ./vector { Vector }
+import ./vector { Vector, rounding_noise, without_noise }
 
 // The two-ended model is the same distribution for doubled angles, where opposite headings meet.
 pub table Model    | ends: Int | title: Str {
@@ -13,14 +13,6 @@ pub table Model    | ends: Int | title: Str {
 
 pub fn Model.folded(self, direction: Angle) -> Angle { angle.wrap(direction * @ends) }
 pub fn Model.unit(self, direction: Angle) -> Vector { vector.unit(@folded(direction)) }
-
-// Vectors that cancel leave rounding errors far below this.
-pub const rounding_noise = 1e-9
-
-// Bees with the same rounding error would otherwise seem to agree on a direction.
-pub fn without_noise(mean: Vector) -> Vector {
-  if mean.length() < rounding_noise { vector.zero } else { mean }
-}
 
 // Returns the mean of the bee's flights, which is shorter the more they differ. The fits see
 // nothing else of a bee, so its number of flights can't add to its weight.
