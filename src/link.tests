@@ -28,6 +28,16 @@ test "a vector shorter than a billionth is zero" {
   }
 }
 
+// Both of the stray bee's angles are opposite their means, which all the others make.
+test "the longest links are just under 4, and have a mean" {
+  model = each(Model.all)
+  (exit, opposite) = (each(0, 45, 90, 180, 270), 180 / model.ends)
+  stray = bee_from([(opposite, exit + opposite)])
+  found = exit_with_pattern([stray] + List.filled(9999, bee_from([(0, exit)])), model)
+  expect 3.999 < found[0].length() < 4.0
+  expect vector.mean(found).length().is_near(4.0 * 0.0001 * 0.9999, 1e-12)
+}
+
 test "a link matches the plain version" (seed: u32, model: Model) {
   var rng = random.new(seed)
   bees = bees_in_a_room(edit rng)

@@ -46,19 +46,26 @@ pub fn summarize(bees: [Bee], alpha: Alpha) -> Summary {
     found == describe(bee_vectors(bees, found.model), found.model, alpha)
   }
 
-  // `either_end_is_the_same_line` needs this, since a mean panics on a vector that's far too long.
-  claim bee_vectors(bees, :two_ended) returns _
-
   // No number of flights makes one bee a sample.
   claim if bees.size == 1 { result.preference is none }
   claim if bees.size == 1 {
     result.single_direction.p_value == 1.0 and result.two_ended.p_value == 1.0
   }
 
-  single_direction = weigh(bee_vectors(bees, :single_direction))
-  two_ended = weigh(bee_vectors(bees, :two_ended))
+  summarize_vectors(bee_vectors(bees, :single_direction), bee_vectors(bees, :two_ended), alpha)
+}
+
+fn summarize_vectors(single: [Vector], doubled: [Vector], alpha: Alpha) -> Summary {
+  claim identical(result.single_direction, weigh(single))
+  claim identical(result.two_ended, weigh(doubled))
+  claim if result.preference is some(found) {
+    found == describe(if found.model == :two_ended { doubled } else { single }, found.model, alpha)
+  }
+
+  single_direction = weigh(single)
+  two_ended = weigh(doubled)
   preference = choose_model(single_direction, two_ended, alpha)
-    .map(model => describe(bee_vectors(bees, model), model, alpha))
+    .map(model => describe(if model == :two_ended { doubled } else { single }, model, alpha))
   Summary { single_direction, two_ended, preference }
 }
 

@@ -18,7 +18,9 @@ pub fn mean(vectors: [Vector]) -> Vector {
   Vector { x: mean_of(vectors, v => v.x), y: mean_of(vectors, v => v.y) }
 }
 
-// These steps are finer than a unit vector's rounding. An Int holds a component of up to 8 in them.
+// These steps are finer than a unit vector's rounding, and an Int has room for any vector in them.
+// A flight's vector has a length of 1, and a mean is no longer than its longest vector. The longest
+// of all are a link's, which multiply two differences of those, and so reach 2 × 2 = 4.
 const steps_per_unit = F64(1 << 60)
 
 // Adds up whole steps, since a sum of floats rounds differently in each order.

@@ -17,7 +17,11 @@ pub fn Model.unit(self, direction: Angle) -> Vector { vector.unit(@folded(direct
 // Returns the mean of the bee's flights, which is shorter the more they differ. The fits see
 // nothing else of a bee, so its number of flights can't add to its weight.
 pub fn Model.bee_vector(self, bee: Bee) -> Vector {
-  without_noise(vector.mean(bee.departures.map(departure => @unit(departure.heading))))
+  without_noise(vector.mean(@flight_vectors(bee)))
+}
+
+fn Model.flight_vectors(self, bee: Bee) -> List<Vector> {
+  bee.departures.map(departure => @unit(departure.heading))
 }
 
 // True if each flight of one bee goes the same way as the other's, or just the opposite way.
@@ -30,9 +34,13 @@ pub spec fn fly_same_lines(a: Bee, b: Bee) -> Bool {
 pub proof fn opposite_flights_agree(a: Bee, b: Bee) {
   require fly_same_lines(a, b)
 
-  claim if Model.two_ended.bee_vector(a) returns one
-      and Model.two_ended.bee_vector(b) returns other {
-    identical(one, other)
+  claim identical(Model.two_ended.flight_vectors(a), Model.two_ended.flight_vectors(b))
+
+  // It can't be proved that a bee has a vector at all. A mean panics on a vector that's too long,
+  // and the prover can't follow a sine or a cosine far enough to bound it. So vector.tests and
+  // link.tests check that the longest vectors have a mean.
+  claim if Model.two_ended.bee_vector(a) returns one {
+    Model.two_ended.bee_vector(b) returns _ and identical(one, Model.two_ended.bee_vector(b))
   }
 
   prove every i, departure in a.departures {
