@@ -1,4 +1,5 @@
 import ./angle { Angle }
+import ./samples { with_headings }
 
 fn flight(bee: Str, treatment: Str, heading: Angle, pattern: Angle = 0, line: Int = 2) -> Flight {
   Flight {
@@ -9,15 +10,14 @@ fn flight(bee: Str, treatment: Str, heading: Angle, pattern: Angle = 0, line: In
   }
 }
 
-fn bee_with(key: Str, headings: [Angle]) -> Bee {
-  Bee { key, departures: headings.map(heading => Departure { heading, pattern: 0 }) }
-}
-
 test "a bee's flights are gathered, wherever they are and whatever case its name has" {
   rows = [flight("b", "uv", 7), flight("c", "green", 1), flight("a", "uv", 2), flight("B", "UV", 9)]
   expect into_treatments(rows) == [
-    Treatment { name: Name("green"), bees: [bee_with("c", [1])] },
-    Treatment { name: Name("uv"), bees: [bee_with("a", [2]), bee_with("b", [7, 9])] },
+    Treatment { name: Name("green"), bees: [with_headings([1], key: "c")] },
+    Treatment {
+      name: Name("uv"),
+      bees: [with_headings([2], key: "a"), with_headings([7, 9], key: "b")],
+    },
   ]
 }
 

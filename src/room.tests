@@ -1,5 +1,5 @@
 import random
-import ./samples { bee_from, bees_in_a_room, plain_link }
+import ./samples { arc_holds, bee_from, bees_in_a_room, is_about, plain_link }
 
 fn Turning.p_value(self) -> F64? {
   match self {
@@ -111,6 +111,7 @@ const full_circle: List<Int> = [0, 45, 90, 135, 180, 225, 270, 315]
 
 data Outcome { preference: Preference?, allowance: Preference?, has_caution: Bool }
 
+// README.md gives the shares that are expected of these, from 10,000 trials with another seed.
 fn Lab.trials(self) -> List<Outcome> {
   var rng = random.new(1)
   List.filled_by(2000, _ => {
@@ -127,21 +128,10 @@ fn Lab.trials(self) -> List<Outcome> {
   })
 }
 
-// README.md gives these shares, which come from 10,000 trials with another seed. They're met if
-// they're within three standard errors.
-fn is_about(outcomes: [Outcome], share: F64, is_counted: fn(Outcome) -> Bool) -> Bool {
-  trials = F64(outcomes.size)
-  (F64(outcomes.count(is_counted)) / trials).is_near(
-    share,
-    3.0 * (share * (1.0 - share) / trials).sqrt(),
-  )
-}
-
 fn holds_true_heading(preference: Preference?) -> Bool {
   found = preference else return false
   around = found.arc else return true
-  (90 * angle.degree - around.from).floor_mod(angle.full_turn / found.model.ends)
-    <= angle.wrap(around.to - around.from)
+  arc_holds(around, 90 * angle.degree, is_line: found.model == :two_ended)
 }
 
 test "bees that only fly to a spot always draw a caution, and rarely seem to turn with the pattern" {
@@ -149,7 +139,7 @@ test "bees that only fly to a spot always draw a caution, and rarely seem to tur
   (patterns, turns) = each((half_circle, 0.018), (full_circle, 0.004), ([0, 90], 0.026))
   outcomes = Lab { patterns, to_room: 1.0 }.trials()
   expect outcomes.all(outcome => outcome.has_caution)
-  expect is_about(outcomes, turns, outcome => outcome.allowance is not none)
+  expect is_about(outcomes.count(outcome => outcome.allowance is not none), outcomes.size, turns)
 }
 
 test "bees that only follow the pattern always turn with it, and seldom draw a caution" {
@@ -164,14 +154,18 @@ test "bees that only follow the pattern always turn with it, and seldom draw a c
   )
   outcomes = lab.trials()
   expect outcomes.all(outcome => outcome.allowance is not none)
-  expect is_about(outcomes, cautions, outcome => outcome.has_caution)
-  expect is_about(outcomes, 0.95, outcome => holds_true_heading(outcome.allowance))
+  expect is_about(outcomes.count(outcome => outcome.has_caution), outcomes.size, cautions)
+  expect is_about(
+    outcomes.count(outcome => holds_true_heading(outcome.allowance)),
+    outcomes.size,
+    0.95,
+  )
 }
 
 test "with two patterns and one flight each, a line draws a false caution twice as often as the level" {
   set_time_limit(120s)
   outcomes = Lab { flights: 1, patterns: [0, 90], is_two_ended: true }.trials()
-  expect is_about(outcomes, 0.106, outcome => outcome.has_caution)
+  expect is_about(outcomes.count(outcome => outcome.has_caution), outcomes.size, 0.106)
 }
 
 test "bees that fly at random seldom get either finding" {
@@ -179,14 +173,14 @@ test "bees that fly at random seldom get either finding" {
   (patterns, turns, cautions) =
     each((half_circle, 0.024, 0.048), (full_circle, 0.035, 0.05), ([0, 90], 0.024, 0.047))
   outcomes = Lab { patterns, between_bees: 1000.0, within_bee: 1000.0 }.trials()
-  expect is_about(outcomes, turns, outcome => outcome.allowance is not none)
-  expect is_about(outcomes, cautions, outcome => outcome.has_caution)
+  expect is_about(outcomes.count(outcome => outcome.allowance is not none), outcomes.size, turns)
+  expect is_about(outcomes.count(outcome => outcome.has_caution), outcomes.size, cautions)
 }
 
 test "six bees with one flight each often can't show that they turn with the pattern" {
   set_time_limit(120s)
   outcomes = Lab { bees: 6, flights: 1, patterns: half_circle }.trials()
-  expect is_about(outcomes, 0.557, outcome => outcome.allowance is not none)
+  expect is_about(outcomes.count(outcome => outcome.allowance is not none), outcomes.size, 0.557)
 }
 
 test "the allowance corrects for flights to the room, but only patterns all round do for steering" {
@@ -197,6 +191,14 @@ test "the allowance corrects for flights to the room, but only patterns all roun
     (Lab { patterns: full_circle, steering: 0.3 }, 0.948, 0.945),
   )
   outcomes = lab.trials()
-  expect is_about(outcomes, usual, outcome => holds_true_heading(outcome.preference))
-  expect is_about(outcomes, allowed, outcome => holds_true_heading(outcome.allowance))
+  expect is_about(
+    outcomes.count(outcome => holds_true_heading(outcome.preference)),
+    outcomes.size,
+    usual,
+  )
+  expect is_about(
+    outcomes.count(outcome => holds_true_heading(outcome.allowance)),
+    outcomes.size,
+    allowed,
+  )
 }

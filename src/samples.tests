@@ -6,6 +6,7 @@ import ./angle { Angle }
 import ./bees { Bee, Treatment }
 import ./departure { Departure }
 import ./flights { Name }
+import ./summary { Arc }
 import ./vector { Vector }
 
 pub fn bee(degrees: [Int]) -> Bee {
@@ -13,8 +14,8 @@ pub fn bee(degrees: [Int]) -> Bee {
 }
 
 // A bee that always had the pattern at 0°.
-pub fn with_headings(headings: [Angle]) -> Bee {
-  Bee { key: "", departures: headings.map(heading => Departure { heading, pattern: 0 }) }
+pub fn with_headings(headings: [Angle], key: Str = "") -> Bee {
+  Bee { key, departures: headings.map(heading => Departure { heading, pattern: 0 }) }
 }
 
 // Each flight is its pattern and its exit, in degrees.
@@ -78,6 +79,19 @@ pub fn bees_in_a_room(edit rng: random.Rng) -> List<Bee> {
     }))
   })
 }
+
+// True if the count is within three standard errors of that share of the trials.
+pub fn is_about(count: Int, trials: Int, share: F64) -> Bool {
+  (F64(count) / F64(trials)).is_near(share, 3.0 * (share * (1.0 - share) / F64(trials)).sqrt())
+}
+
+// For a line, the arc at either end will do.
+pub fn arc_holds(around: Arc, direction: Angle, is_line: Bool = false) -> Bool {
+  period = if is_line { angle.full_turn / 2 } else { angle.full_turn }
+  (direction - around.from).floor_mod(period) <= arc_width(around)
+}
+
+pub fn arc_width(around: Arc) -> Angle { angle.wrap(around.to - around.from) }
 
 fn mean_over(one: Bee, value: fn(Departure) -> F64) -> F64 {
   math.sum_of(one.departures, value) / F64(one.departures.size)

@@ -1,7 +1,9 @@
 import math
 import random
 import ./angle { degree }
-import ./samples { Colony, bee, headings_of, one_flight_each, with_headings }
+import ./samples {
+  Colony, arc_holds, arc_width, bee, headings_of, is_about, one_flight_each, with_headings,
+}
 
 fn verdict(bees: [Bee]) -> (Model, Int)? {
   summarize(bees, 0.05).preference.map(found => (found.model, found.mean))
@@ -130,14 +132,11 @@ test "the 95% arc holds the true mean 95% of the time, though a bee's flights ar
   }
 
   covered = share_of_trials(colony, found => {
-    found?.arc is some(around) and around.from <= 90 * degree <= around.to
+    found?.arc is some(around) and arc_holds(around, 90 * degree)
   })
 
   expect 0.935 < covered < 0.965
 }
-
-fn Arc.width(self) -> Angle { angle.wrap(@to - @from) }
-fn Arc.holds(self, direction: Angle) -> Bool { angle.wrap(direction - @from) <= @width() }
 
 // Returns, for each trial that gave an arc, whether the arc held the colony's mean. A line has two
 // ends, so either will do, whether the colony or the verdict is two-ended.
@@ -146,13 +145,8 @@ fn arc_outcomes(colony: Colony, found: [Preference?]) -> List<Bool> {
   found.filter_map(preference => {
     around = try preference?.arc
     is_line = colony.is_two_ended or preference?.model == Model.two_ended
-    around.holds(mean) or (is_line and around.opposite().holds(mean))
+    arc_holds(around, mean, is_line)
   })
-}
-
-// True if the count is within three standard errors of that share of the trials.
-fn is_about(count: Int, share: F64) -> Bool {
-  (F64(count) / 2000.0).is_near(share, 3.0 * (share * (1.0 - share) / 2000.0).sqrt())
 }
 
 test "an arc that passes through 0° holds the true mean as often as its level says" {
@@ -169,7 +163,7 @@ test "an arc that passes through 0° holds the true mean as often as its level s
 
   found = trials(colony, alpha)
 
-  expect is_about(arc_outcomes(colony, found).count(is_held => is_held), 1.0 - alpha)
+  expect is_about(arc_outcomes(colony, found).count(is_held => is_held), found.size, 1.0 - alpha)
   expect found.count(preference => preference?.arc is some(around) and around.from > around.to)
     > 500
 }
@@ -199,8 +193,9 @@ test "with a weak preference, about one trial in twenty gives an arc that misses
 test "of the arcs that a weak preference does give, more than one in twenty miss" {
   set_time_limit(120s)
   colony = Colony { bees: 8, flights: 1, between_bees: 70.0, within_bee: 0.0 }
-  outcomes = arc_outcomes(colony, trials(colony, 0.05))
-  expect is_about(outcomes.size, 0.27)
+  found = trials(colony, 0.05)
+  outcomes = arc_outcomes(colony, found)
+  expect is_about(outcomes.size, found.size, 0.27)
   expect (F64(outcomes.count(is_held => not is_held)) / F64(outcomes.size)).is_near(0.2, 0.05)
 }
 
@@ -240,7 +235,7 @@ test "any arc holds its mean, and ends where the t test begins to reject" (
     sideways = t_across(bees, model, angle.wrap(found.mean - quarter))
     if found.arc is some(around) {
       expect sideways > critical - 1e-4
-      expect around.holds(found.mean) and around.width() <= 2 * quarter
+      expect arc_holds(around, found.mean) and arc_width(around) <= 2 * quarter
       expect t_across(bees, model, around.from).is_near(critical, 1e-4)
       expect t_across(bees, model, around.to).is_near(-critical, 1e-4)
     } else {
