@@ -1,5 +1,5 @@
 import random
-import ./samples { arc_holds, bee_from, bees_in_a_room, is_about, plain_link }
+import ./samples { Colony, Room, arc_holds, bee_from, bees_in_a_room, is_about, plain_link }
 
 fn Turning.p_value(self) -> F64? {
   match self {
@@ -75,47 +75,30 @@ test "whether a preference turns matches the plain version" (seed: u32, model: M
   }
 }
 
-// Each flight gets one of the patterns at random. It goes to the room's spot at 200° with the
-// chance `to_room`, and otherwise to 90° from the pattern, which `steering` then turns toward that
-// spot by a share of the way. Each bee has its own bias, and the scatters are standard deviations.
-data Lab {
-  bees: Int = 12,
-  flights: Int = 4,
-  patterns: List<Int>,
-  to_room: F64 = 0.0,
-  steering: F64 = 0.0,
-  between_bees: F64 = 10.0,
-  within_bee: F64 = 15.0,
-  is_two_ended: Bool = false,
-}
-
-fn Lab.draw(self, edit rng: random.Rng) -> List<Bee> {
-  List.filled_by(@bees, _ => {
-    bias = @between_bees * rng.normal()
-    departures = List.filled_by(@flights, _ => {
-      pattern = @patterns[rng.below(@patterns.size)]
-      flip = if @is_two_ended and rng.chance(0.5) { 180 } else { 0 }
-      own = pattern + 90 + flip
-      toward_spot = (200 - own + 180).floor_mod(360) - 180
-      aim = if rng.chance(@to_room) { 200.0 } else { F64(own) + @steering * F64(toward_spot) }
-      exit = angle.from_radians((aim + bias + @within_bee * rng.normal()).to_radians())
-      Departure(exit, pattern * angle.degree)
-    })
-
-    Bee { key: "", departures }
-  })
+// These are the bees of the simulations in README.md.
+fn bees_in(room: Room, is_two_ended: Bool = false) -> Colony {
+  Colony {
+    bees: 12,
+    flights: 4,
+    mean: 90.0,
+    between_bees: 10.0,
+    within_bee: 15.0,
+    is_two_ended,
+    room,
+  }
 }
 
 const half_circle: List<Int> = [0, 45, 90, 135]
 const full_circle: List<Int> = [0, 45, 90, 135, 180, 225, 270, 315]
+const right_angle: List<Int> = [0, 90]
 
 data Outcome { preference: Preference?, allowance: Preference?, has_caution: Bool }
 
 // README.md gives the shares that are expected of these, from 10,000 trials with another seed.
-fn Lab.trials(self) -> List<Outcome> {
+fn trials(colony: Colony) -> List<Outcome> {
   var rng = random.new(1)
   List.filled_by(2000, _ => {
-    bees = @draw(edit rng)
+    bees = colony.draw(edit rng)
     preference = summary.summarize(bees, 0.05).preference
     allowance = if preference is some(found)
         and turning(bees, found.model, 0.05) is :shown(_, given) {
@@ -136,23 +119,23 @@ fn holds_true_heading(preference: Preference?) -> Bool {
 
 test "bees that only fly to a spot always draw a caution, and rarely seem to turn with the pattern" {
   set_time_limit(120s)
-  (patterns, turns) = each((half_circle, 0.018), (full_circle, 0.004), ([0, 90], 0.026))
-  outcomes = Lab { patterns, to_room: 1.0 }.trials()
+  (patterns, turns) = each((half_circle, 0.018), (full_circle, 0.004), (right_angle, 0.026))
+  outcomes = trials(bees_in(Room { patterns, to_spot: 1.0 }))
   expect outcomes.all(outcome => outcome.has_caution)
   expect is_about(outcomes.count(outcome => outcome.allowance is not none), outcomes.size, turns)
 }
 
 test "bees that only follow the pattern always turn with it, and seldom draw a caution" {
   set_time_limit(120s)
-  (lab, cautions) = each(
-    (Lab { patterns: half_circle }, 0.048),
-    (Lab { patterns: full_circle }, 0.041),
-    (Lab { patterns: [0, 90] }, 0.048),
-    (Lab { patterns: half_circle, is_two_ended: true }, 0.062),
-    (Lab { patterns: full_circle, is_two_ended: true }, 0.042),
-    (Lab { patterns: [0, 90], is_two_ended: true }, 0.082),
+  (patterns, is_two_ended, cautions) = each(
+    (half_circle, false, 0.048),
+    (full_circle, false, 0.041),
+    (right_angle, false, 0.048),
+    (half_circle, true, 0.062),
+    (full_circle, true, 0.042),
+    (right_angle, true, 0.082),
   )
-  outcomes = lab.trials()
+  outcomes = trials(bees_in(Room { patterns }, is_two_ended))
   expect outcomes.all(outcome => outcome.allowance is not none)
   expect is_about(outcomes.count(outcome => outcome.has_caution), outcomes.size, cautions)
   expect is_about(
@@ -164,33 +147,35 @@ test "bees that only follow the pattern always turn with it, and seldom draw a c
 
 test "with two patterns and one flight each, a line draws a false caution twice as often as the level" {
   set_time_limit(120s)
-  outcomes = Lab { flights: 1, patterns: [0, 90], is_two_ended: true }.trials()
+  outcomes =
+    trials(Colony { ..bees_in(Room { patterns: right_angle }, is_two_ended: true), flights: 1 })
   expect is_about(outcomes.count(outcome => outcome.has_caution), outcomes.size, 0.106)
 }
 
 test "bees that fly at random seldom get either finding" {
   set_time_limit(120s)
   (patterns, turns, cautions) =
-    each((half_circle, 0.024, 0.048), (full_circle, 0.035, 0.05), ([0, 90], 0.024, 0.047))
-  outcomes = Lab { patterns, between_bees: 1000.0, within_bee: 1000.0 }.trials()
+    each((half_circle, 0.024, 0.048), (full_circle, 0.035, 0.05), (right_angle, 0.024, 0.047))
+  outcomes =
+    trials(Colony { ..bees_in(Room { patterns }), between_bees: 1000.0, within_bee: 1000.0 })
   expect is_about(outcomes.count(outcome => outcome.allowance is not none), outcomes.size, turns)
   expect is_about(outcomes.count(outcome => outcome.has_caution), outcomes.size, cautions)
 }
 
 test "six bees with one flight each often can't show that they turn with the pattern" {
   set_time_limit(120s)
-  outcomes = Lab { bees: 6, flights: 1, patterns: half_circle }.trials()
+  outcomes = trials(Colony { ..bees_in(Room { patterns: half_circle }), bees: 6, flights: 1 })
   expect is_about(outcomes.count(outcome => outcome.allowance is not none), outcomes.size, 0.557)
 }
 
 test "the allowance corrects for flights to the room, but only patterns all round do for steering" {
   set_time_limit(120s)
-  (lab, usual, allowed) = each(
-    (Lab { patterns: half_circle, to_room: 0.3 }, 0.647, 0.947),
-    (Lab { patterns: half_circle, steering: 0.3 }, 0.21, 0.156),
-    (Lab { patterns: full_circle, steering: 0.3 }, 0.948, 0.945),
+  (room, usual, allowed) = each(
+    (Room { patterns: half_circle, to_spot: 0.3 }, 0.647, 0.947),
+    (Room { patterns: half_circle, steering: 0.3 }, 0.21, 0.156),
+    (Room { patterns: full_circle, steering: 0.3 }, 0.948, 0.945),
   )
-  outcomes = lab.trials()
+  outcomes = trials(bees_in(room))
   expect is_about(
     outcomes.count(outcome => holds_true_heading(outcome.preference)),
     outcomes.size,

@@ -33,8 +33,22 @@ pub fn one_flight_each(degrees: [Int]) -> List<Bee> { degrees.map(heading => bee
 
 pub fn named(name: Str, bees: [Bee]) -> Treatment { Treatment { name: Name(name), bees } }
 
-// Bees whose own directions scatter around `mean`, and whose flights scatter around those. The
-// scatters are standard deviations in degrees, so 1000 is as good as uniform.
+// Each flight gets one of the patterns at random. It goes to the room's spot at 200° with the
+// chance `to_spot`, and is otherwise turned toward that spot by the share `steering` of the way.
+pub data Room { patterns: List<Int>, to_spot: F64 = 0.0, steering: F64 = 0.0 }
+
+fn Room.draw_pattern(self, edit rng: random.Rng) -> Int { @patterns[rng.below(@patterns.size)] }
+
+fn Room.draw_aim(self, edit rng: random.Rng, own: F64) -> F64 {
+  spot = 200.0
+  if rng.chance(@to_spot) { return spot }
+  toward_spot = spot - own - 360.0 * ((spot - own + 180.0) / 360.0).floor()
+  own + @steering * toward_spot
+}
+
+// Bees whose own headings scatter around `mean`, and whose flights scatter around those. The
+// scatters are standard deviations in degrees, so 1000 is as good as uniform. With no room, the
+// pattern is always at 0°, and nothing else draws the bees.
 pub data Colony {
   bees: Int,
   flights: Int,
@@ -42,18 +56,23 @@ pub data Colony {
   between_bees: F64,
   within_bee: F64,
   is_two_ended: Bool = false,
+  room: Room? = none,
 }
 
 pub fn Colony.draw(self, edit rng: random.Rng) -> List<Bee> {
   List.filled_by(@bees, _ => {
-    own = @mean + @between_bees * rng.normal()
-    headings = List.filled_by(@flights, _ => {
-      flip = if @is_two_ended and rng.chance(0.5) { 180.0 } else { 0.0 }
-      angle.from_radians((own + flip + @within_bee * rng.normal()).to_radians())
-    })
-
-    with_headings(headings)
+    bias = @between_bees * rng.normal()
+    Bee { key: "", departures: List.filled_by(@flights, _ => @draw_flight(edit rng, bias)) }
   })
+}
+
+fn Colony.draw_flight(self, edit rng: random.Rng, bias: F64) -> Departure {
+  pattern = @room?.draw_pattern(edit rng) else 0
+  flip = if @is_two_ended and rng.chance(0.5) { 180.0 } else { 0.0 }
+  own = F64(pattern) + @mean + flip
+  aim = @room?.draw_aim(edit rng, own) else own
+  exit = angle.from_radians((aim + bias + @within_bee * rng.normal()).to_radians())
+  Departure(exit, pattern * angle.degree)
 }
 
 // Some flights follow the pattern, and the others go to a spot in the room. The seed chooses how
