@@ -122,7 +122,7 @@ test "bees that only fly to a spot always draw a caution, and rarely seem to tur
   (patterns, turns) = each((half_circle, 0.018), (full_circle, 0.004), (right_angle, 0.026))
   outcomes = trials(bees_in(Room { patterns, to_spot: 1.0 }))
   expect outcomes.all(outcome => outcome.has_caution)
-  expect is_about(outcomes.count(outcome => outcome.allowance is not none), outcomes.size, turns)
+  expect is_about(outcomes, turns, outcome => outcome.allowance is not none)
 }
 
 test "bees that only follow the pattern always turn with it, and seldom draw a caution" {
@@ -137,19 +137,15 @@ test "bees that only follow the pattern always turn with it, and seldom draw a c
   )
   outcomes = trials(bees_in(Room { patterns }, is_two_ended))
   expect outcomes.all(outcome => outcome.allowance is not none)
-  expect is_about(outcomes.count(outcome => outcome.has_caution), outcomes.size, cautions)
-  expect is_about(
-    outcomes.count(outcome => holds_true_heading(outcome.allowance)),
-    outcomes.size,
-    0.95,
-  )
+  expect is_about(outcomes, cautions, outcome => outcome.has_caution)
+  expect is_about(outcomes, 0.95, outcome => holds_true_heading(outcome.allowance))
 }
 
 test "with two patterns and one flight each, a line draws a false caution twice as often as the level" {
   set_time_limit(120s)
   outcomes =
     trials(Colony { ..bees_in(Room { patterns: right_angle }, is_two_ended: true), flights: 1 })
-  expect is_about(outcomes.count(outcome => outcome.has_caution), outcomes.size, 0.106)
+  expect is_about(outcomes, 0.106, outcome => outcome.has_caution)
 }
 
 test "bees that fly at random seldom get either finding" {
@@ -158,14 +154,14 @@ test "bees that fly at random seldom get either finding" {
     each((half_circle, 0.024, 0.048), (full_circle, 0.035, 0.05), (right_angle, 0.024, 0.047))
   outcomes =
     trials(Colony { ..bees_in(Room { patterns }), between_bees: 1000.0, within_bee: 1000.0 })
-  expect is_about(outcomes.count(outcome => outcome.allowance is not none), outcomes.size, turns)
-  expect is_about(outcomes.count(outcome => outcome.has_caution), outcomes.size, cautions)
+  expect is_about(outcomes, turns, outcome => outcome.allowance is not none)
+  expect is_about(outcomes, cautions, outcome => outcome.has_caution)
 }
 
 test "six bees with one flight each often can't show that they turn with the pattern" {
   set_time_limit(120s)
   outcomes = trials(Colony { ..bees_in(Room { patterns: half_circle }), bees: 6, flights: 1 })
-  expect is_about(outcomes.count(outcome => outcome.allowance is not none), outcomes.size, 0.557)
+  expect is_about(outcomes, 0.557, outcome => outcome.allowance is not none)
 }
 
 test "the allowance corrects for flights to the room, but only patterns all round do for steering" {
@@ -176,14 +172,6 @@ test "the allowance corrects for flights to the room, but only patterns all roun
     (Room { patterns: full_circle, steering: 0.3 }, 0.948, 0.945),
   )
   outcomes = trials(bees_in(room))
-  expect is_about(
-    outcomes.count(outcome => holds_true_heading(outcome.preference)),
-    outcomes.size,
-    usual,
-  )
-  expect is_about(
-    outcomes.count(outcome => holds_true_heading(outcome.allowance)),
-    outcomes.size,
-    allowed,
-  )
+  expect is_about(outcomes, usual, outcome => holds_true_heading(outcome.preference))
+  expect is_about(outcomes, allowed, outcome => holds_true_heading(outcome.allowance))
 }

@@ -99,9 +99,10 @@ pub fn bees_in_a_room(edit rng: random.Rng) -> List<Bee> {
   })
 }
 
-// True if the count is within three standard errors of that share of the trials.
-pub fn is_about(count: Int, trials: Int, share: F64) -> Bool {
-  (F64(count) / F64(trials)).is_near(share, 3.0 * (share * (1.0 - share) / F64(trials)).sqrt())
+// True if the share of the trials that's counted is within three standard errors of this one.
+pub fn is_about<T>(trials: [T], share: F64, is_counted: fn(T) -> Bool) -> Bool {
+  size = F64(trials.size)
+  (F64(trials.count(is_counted)) / size).is_near(share, 3.0 * (share * (1.0 - share) / size).sqrt())
 }
 
 // For a line, the arc at either end will do.

@@ -138,15 +138,11 @@ test "the 95% arc holds the true mean 95% of the time, though a bee's flights ar
   expect 0.935 < covered < 0.965
 }
 
-// Returns, for each trial that gave an arc, whether the arc held the colony's mean. A line has two
+// Returns whether the trial's arc held the colony's mean, or none if it gave no arc. A line has two
 // ends, so either will do, whether the colony or the verdict is two-ended.
-fn arc_outcomes(colony: Colony, found: [Preference?]) -> List<Bool> {
-  mean = angle.from_radians(colony.mean.to_radians())
-  found.filter_map(preference => {
-    around = try preference?.arc
-    is_line = colony.is_two_ended or preference?.model == Model.two_ended
-    arc_holds(around, mean, is_line)
-  })
+fn arc_outcome(colony: Colony, found: Preference?) -> Bool? {
+  is_line = colony.is_two_ended or found?.model == Model.two_ended
+  arc_holds(try found?.arc, angle.from_radians(colony.mean.to_radians()), is_line)
 }
 
 test "an arc that passes through 0° holds the true mean as often as its level says" {
@@ -163,7 +159,7 @@ test "an arc that passes through 0° holds the true mean as often as its level s
 
   found = trials(colony, alpha)
 
-  expect is_about(arc_outcomes(colony, found).count(is_held => is_held), found.size, 1.0 - alpha)
+  expect is_about(found, 1.0 - alpha, preference => arc_outcome(colony, preference) == true)
   expect found.count(preference => preference?.arc is some(around) and around.from > around.to)
     > 500
 }
@@ -184,7 +180,7 @@ test "with a weak preference, about one trial in twenty gives an arc that misses
     mean: 10.0,
   }
 
-  outcomes = arc_outcomes(colony, trials(colony, 0.05, count: 8000))
+  outcomes = trials(colony, 0.05, count: 8000).filter_map(found => arc_outcome(colony, found))
   expect 0.15 < F64(outcomes.size) / 8000.0 < 0.7
   expect 0.035 < F64(outcomes.count(is_held => not is_held)) / 8000.0 < 0.065
 }
@@ -194,8 +190,8 @@ test "of the arcs that a weak preference does give, more than one in twenty miss
   set_time_limit(120s)
   colony = Colony { bees: 8, flights: 1, between_bees: 70.0, within_bee: 0.0 }
   found = trials(colony, 0.05)
-  outcomes = arc_outcomes(colony, found)
-  expect is_about(outcomes.size, found.size, 0.27)
+  outcomes = found.filter_map(preference => arc_outcome(colony, preference))
+  expect is_about(found, 0.27, preference => preference?.arc is not none)
   expect (F64(outcomes.count(is_held => not is_held)) / F64(outcomes.size)).is_near(0.2, 0.05)
 }
 
