@@ -1,6 +1,7 @@
 #!/bin/sh
 # Runs the built program, $PROGRAM, on a million flights by 3,000 bees, whose preferences are known.
 set -eu
+. "$(dirname "$0")/expect.sh"
 
 awk 'BEGIN {
   print "bee,treatment,pattern,exit"
@@ -17,15 +18,12 @@ awk 'BEGIN {
 }' > flights.csv
 "$PROGRAM" flights.csv > out
 
-for text in \
+expect_text out \
   'one way: n = 1,000 bees (400,000 flights)' \
   'Single-direction preference. Mean heading: 350.0°.' \
   'Two-ended preference. Mean headings: 60.0° and 240.0°.' \
   'Bees at each end: 500.00 and 500.00. Neither end is significantly favored (p = 1.0000).' \
   'No significant preference.'
-do
-  grep -qF "$text" out || { echo "expected '$text' in: $(cat out)"; exit 1; }
-done
 [ "$(grep -c '0.0003  different$' out)" = 3 ]
 
 # The bees that fly anywhere have no mean, so only one pair has a shift.
@@ -38,8 +36,7 @@ awk 'BEGIN {
   for (bee = 0; bee < 1000000; bee++) print bee ",uv,0," (bee < 499000 ? 60 : 240) + bee % 25 - 12
 }' > bees.csv
 "$PROGRAM" bees.csv > out
-text='Bees at each end: 499000.00 and 501000.00. Most bees favor 240.0° (p = 0.0456).'
-grep -qF "$text" out || { echo "expected '$text' in: $(cat out)"; exit 1; }
+expect_text out 'Bees at each end: 499000.00 and 501000.00. Most bees favor 240.0° (p = 0.0456).'
 
 # Most of those bees favor 240°, so their shift to bees at 60° is a reversal.
 printf '%s,white,0,60\n' a b c d >> bees.csv
@@ -55,14 +52,11 @@ awk 'BEGIN {
   }
 }' > room.csv
 "$PROGRAM" room.csv > out
-for text in \
+expect_text out \
   'The preference turns with the pattern (p < 0.0001).' \
   'Allowing for the room: 90.0° (arc ' \
   'Caution: the bees favor part of the room (p < 0.0001). See --from room.'
-do
-  grep -qF "$text" out || { echo "expected '$text' in: $(cat out)"; exit 1; }
-done
 
 "$PROGRAM" --from room room.csv > out
-grep -qF 'uv: n = 1,000,000 bees' out
+expect_text out 'uv: n = 1,000,000 bees'
 [ "$(grep -c room out)" = 1 ]
