@@ -33,8 +33,8 @@
 - An angle that's halfway between two millionths of a degree rounds up as it's read.
 - Names of bees and columns ignore case, as those of treatments do, and all three ignore the spaces
   around them. A treatment that's spelled in several ways is shown in one of them.
-- A row whose cells are all blank is passed over, whatever its length, even above the header. Any
-  other row has to have as many cells as the header.
+- A row whose cells are all blank is passed over, whatever its length, even above the header, unless
+  it has the table's separator inside quotes. Any other row has to have as many cells as the header.
 - A lone CR inside quotes counts as a line break, so it's refused.
 - The header has to name each of the four columns just once. Other columns may share a name.
 - Treatments are listed in order of name.

@@ -21,6 +21,11 @@ test "a bee's flights are gathered, wherever they are and whatever case its name
   ]
 }
 
+test "treatments that differ only in case are one, and an invisible character makes another" {
+  rows = [flight("a", "Aa", 0), flight("b", "aa", 0), flight("c", "aa\u{200b}", 0)]
+  expect into_treatments(rows).map(treatment => treatment.bees.size) == [2, 1]
+}
+
 test "a bee in two treatments is refused" {
   first = flight("a", "uv", 0, line: 2)
   second = flight("A", "green", 0, line: 4)
